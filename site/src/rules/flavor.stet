@@ -1,0 +1,48 @@
+// The words and colors for the ways in which a recipe can stray.
+import ./recipe { Ingredient, Recipe }
+
+pub table Flavor | color: Literal {
+  faithful       | "#e6d3a8"
+  doughy         | "#b08a62"
+  delicate       | "#8fc6d9"
+  meaty          | "#b5628c"
+  lean           | "#8db563"
+  gingery        | "#efb52e"
+  mellow         | "#a596d6"
+  fiery          | "#e05a3a"
+  mild           | "#5db8a2"
+}
+
+// Nobody has a word for a difference of fewer points than this.
+const noticeable = 12
+
+// A recipe is named for the ingredient that's furthest from Grandmother's amount.
+pub fn flavor_of(recipe: Recipe) -> Flavor { notes(recipe).first() else :faithful }
+
+// Names the two strongest notes, as in "fiery and lean".
+pub fn describe(recipe: Recipe) -> Text {
+  match notes(recipe) {
+    [] => Flavor.faithful.name
+    [only] => only.name
+    [first, second, ..] => "{first.name} and {second.name}"
+  }
+}
+
+// The noticeable differences from Grandmother's recipe, strongest first.
+fn notes(recipe: Recipe) -> List<Flavor> {
+  Ingredient.all
+    .filter(ingredient => (recipe.amount(ingredient) - 100).abs() >= noticeable)
+    .sorted_by(ingredient => -(recipe.amount(ingredient) - 100).abs())
+    .map(ingredient => note(ingredient, recipe.amount(ingredient) > 100))
+}
+
+pub table note(ingredient: Ingredient, is_more: Bool) -> Flavor {
+  :flour  | true  => :doughy
+  :flour  | false => :delicate
+  :pork   | true  => :meaty
+  :pork   | false => :lean
+  :ginger | true  => :gingery
+  :ginger | false => :mellow
+  :chili  | true  => :fiery
+  :chili  | false => :mild
+}
