@@ -1,0 +1,30 @@
+fn person(hands: Hands) -> Person { Person { name: "Mei", hands, town: home, last_year: 9 } }
+
+// Grandmother taught 1 and 4, 1 taught 2, and 2 taught 3.
+fn sample() -> Family {
+  var family = Family()
+  family.hire(person(Hands { chili: 120 }), grandmother)
+  family.hire(person(Hands { chili: 110 }), 1)
+  family.hire(person(Hands { flour: 80 }), 2)
+  family.hire(person(Hands { pork: 90 }), grandmother)
+  family
+}
+
+test "a recipe carries the mark of every hand that it passed through" {
+  expect sample().cooks[3].recipe() == Recipe { flour: 80, chili: 132 }
+  expect sample().line(3) == [3, 2, 1, 0]
+}
+
+test "a retaught cook brings their pupils into the new line, but not to the new recipe" {
+  var family = sample()
+  family.reteach(2, grandmother)
+  expect family.cooks[2].recipe() == Recipe { chili: 110 }
+  expect family.cooks[3].recipe() == Recipe { flour: 80, chili: 132 }
+  expect family.line(3) == [3, 2, 0]
+  expect family.cooks.map(cook => cook.generation) == [0, 1, 1, 2, 1]
+}
+
+test "a cook descends from just those in their line" {
+  (id, elder) = (each(0..5), each(0..5))
+  expect sample().descends_from(id, elder) == sample().line(id).has(elder)
+}
