@@ -48,6 +48,12 @@ pub fn Family.new() -> Family {
 
 pub fn Family.name(self, id: CookId) -> Text { @cooks[id].person.name }
 
+// A second Mei is known as Mei 2.
+pub fn Family.unused_name(self, name: Str) -> Text {
+  namesakes = @cooks.count(cook => cook.person.name.cut(' ').0 == name)
+  if namesakes == 0 { name } else { "{name} {namesakes + 1}" }
+}
+
 // The cook, their teacher, their teacher's teacher, and so on back to Grandmother.
 pub fn Family.line(self, id: CookId) -> List<CookId> {
   require id < @cooks.size
@@ -90,7 +96,7 @@ fn Family.taught(self, person: Person, teacher: CookId) -> Cook {
 // Gives a cook a new teacher. Their own pupils stay theirs, and go on making what they were shown.
 pub fn Family.reteach(edit self, pupil: CookId, teacher: CookId) {
   require pupil < @cooks.size and teacher < @cooks.size
-  require not @descends_from(teacher, pupil)
+  proved require not @descends_from(teacher, pupil)
   claim @cooks.size == old @cooks.size
   claim @cooks[pupil].teacher == teacher and @cooks[pupil].shown == old @cooks[teacher].recipe()
   claim every id, before in old @cooks {

@@ -28,3 +28,8 @@ test "a cook descends from just those in their line" {
   (id, elder) = (each(0..5), each(0..5))
   expect sample().descends_from(id, elder) == sample().line(id).has(elder)
 }
+
+test "namesakes are numbered" {
+  expect sample().unused_name("Me") == "Me"
+  expect sample().unused_name("Mei") == "Mei 5"
+}

@@ -40,6 +40,10 @@ pub fn trade(valley: Valley, year: Int, town: Town, served: Recipe, remembered: 
 
   var parties = List<Party>()
   for from in town.neighbors() {
+    invariant every party in parties {
+      party.from != town and remembered.get(party.from) == party.memory and party.plates >= 0
+    }
+
     memory = remembered.get(from) else continue
     traveler = Diner { taste: halfway(valley.taste(from), valley.taste(town)), memory }
     parties.push(Party { from, memory, plates: era_of(year).travelers * traveler.plates(served) })

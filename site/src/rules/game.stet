@@ -1,0 +1,217 @@
+// The game: its moves, what they cost, and when they're refused.
+import ./family { Cook, CookId, Family, Person, grandmother, grandmothers_last_year }
+import ./market { Menus, Trade }
+import ./moves { Move, Refusal }
+import ./recipe { Recipe }
+import ./towns { Town }
+import ./valley { Valley, ValleyNumber }
+
+pub const last_year = 30
+pub const starting_coins = 200
+
+// One branch's line in the ledger, for one year.
+pub data Takings { year: Int, town: Town, cook: CookId, served: Recipe, coins: Int }
+
+pub type Game {
+  pub readonly valley: Valley,
+  pub readonly family: Family = Family(),
+  pub readonly year: Int = 1,
+  pub readonly coins: Int = starting_coins,
+  pub readonly spent: Int = 0,
+  pub readonly ledger: List<Takings> = [],
+  // Those who have given or taken a lesson this year.
+  busy: List<CookId> = [],
+}
+  claim 1 <= @year <= last_year + 1
+  claim @coins >= 0
+  claim @coins == starting_coins + @ledger.sum(line => line.coins) - @spent
+
+pub fn Game.new(number: ValleyNumber) -> Game { Game { valley: Valley(number) } }
+
+pub fn Game.is_over(self) -> Bool { @year > last_year }
+
+// The cook who was hired last in a town. They may have retired since, but can still teach.
+pub fn Game.latest_cook(self, town: Town) -> CookId? {
+  @family.cooks.find_last_where(cook => cook.person.town == town)
+}
+
+// The cook at a town's stove, which is none if it has no branch or the branch is shuttered.
+pub fn Game.working_cook(self, town: Town) -> CookId? {
+  id = try @latest_cook(town)
+  if min(@year, last_year) <= @family.cooks[id].person.last_year { id } else { none }
+}
+
+pub fn Game.menus(self) -> Menus {
+  var menus: Menus = Map()
+  for town in Town.all {
+    if @working_cook(town) is some(id) { menus[town] = @family.cooks[id].recipe() }
+  }
+
+  menus
+}
+
+// What travelers remember, which is what was served the year before.
+pub fn Game.remembered(self) -> Menus {
+  year_before = min(@year, last_year) - 1
+  Map.of(@ledger.filter(line => line.year == year_before), line => (line.town, line.served))
+}
+
+// What this year's diners in a town would order of a recipe.
+pub fn Game.trade(self, town: Town, served: Recipe) -> Trade {
+  market.trade(@valley, @year, town, served, @remembered())
+}
+
+// A new cook learns from the branch's last one, or from one who is a road away.
+pub fn Game.local_teachers(self, town: Town) -> List<CookId> {
+  ([town] + town.neighbors()).filter_map(near => @latest_cook(near))
+}
+
+pub fn Game.price(self, move: Move) -> Int {
+  claim result >= 0
+
+  match move {
+    :hire(town, _, _) => if @latest_cook(town) is none {
+      moves.opening_price(town)
+    } else {
+      moves.successor_price
+    }
+    :visit_home(town) => moves.visit_price(town)
+    :retrain(_, _) => moves.retraining_price
+    :end_year => 0
+  }
+}
+
+// Why a move can't be made, or none if it can.
+pub fn Game.refusal(self, move: Move) -> Refusal? {
+  if @is_over() { return :game_over }
+  objection = match move {
+    :hire(town, _, teacher) => @hiring_refusal(town, teacher)
+    :visit_home(_) if @year > grandmothers_last_year => some(Refusal.grandmother_retired)
+    :visit_home(town) => @lesson_refusal(town, grandmother)
+    :retrain(town, teacher) if @traveling_teachers().has(teacher) => @lesson_refusal(town, teacher)
+    :retrain(_, _) => some(Refusal.out_of_reach)
+    :end_year => none
+  }
+
+  if objection is none and @price(move) > @coins {
+    :too_poor(@price(move) - @coins)
+  } else {
+    objection
+  }
+}
+
+// Anyone at a stove will travel to retrain another cook, apart from Grandmother.
+pub fn Game.traveling_teachers(self) -> List<CookId> {
+  Town.all.filter_map(town => @working_cook(town)).filter(id => id != grandmother)
+}
+
+fn Game.hiring_refusal(self, town: Town, teacher: CookId) -> Refusal? {
+  if @working_cook(town) == grandmother { return :grandmother_stays }
+  if not @local_teachers(town).has(teacher) { return :out_of_reach }
+  @busy_refusal(teacher)
+}
+
+fn Game.lesson_refusal(self, town: Town, teacher: CookId) -> Refusal? {
+  pupil = @working_cook(town) else return :no_cook
+  if pupil == grandmother { return :grandmother_stays }
+  if @family.descends_from(teacher, pupil) { return :own_descendant }
+  if @busy.has(pupil) { @busy_refusal(pupil) } else { @busy_refusal(teacher) }
+}
+
+fn Game.busy_refusal(self, id: CookId) -> Refusal? {
+  if @busy.has(id) { :busy(@family.name(id)) } else { none }
+}
+
+// This is the only way to change a game.
+pub fn Game.play(edit self, move: Move) {
+  claim fails == (old @refusal(move) is not none)
+  claim if fails { identical(self, old self) }
+  claim if succeeds { @spent == old @spent + old @price(move) }
+
+  // Nobody leaves the family, and nobody's hands change.
+  claim @family.cooks.size >= old @family.cooks.size
+  claim every id, before in old @family.cooks { @family.cooks[id].person == before.person }
+
+  // Only the pupil of a lesson gets another recipe or another teacher.
+  claim every id, before in old @family.cooks {
+    old @pupil_of(move) == id
+      or (@family.cooks[id].recipe() == before.recipe()
+        and @family.cooks[id].teacher == before.teacher)
+  }
+
+  // That pupil, or a new cook, makes their teacher's recipe with their own hands.
+  claim every id, cook in @family.cooks {
+    if succeeds and (old @pupil_of(move) == id or id >= old @family.cooks.size) {
+      cook.teacher == move.teacher()
+        and cook.teacher is some(teacher)
+        and cook.recipe() == cook.person.hands.reproduce(@family.cooks[teacher].recipe())
+    }
+  }
+
+  if @refusal(move) is some(refusal) { fail refusal }
+  price = @price(move)
+  @coins -= price
+  @spent += price
+
+  match move {
+    :hire(town, applicant, teacher) => @hire(town, applicant, teacher)
+    :visit_home(town) => @give_lesson(town, grandmother)
+    :retrain(town, teacher) => @give_lesson(town, teacher)
+    :end_year => @end_year()
+  }
+}
+
+// The cook who is already in the family, and whom this move would teach again.
+spec fn Game.pupil_of(self, move: Move) -> CookId? {
+  match move {
+    :visit_home(town) | :retrain(town, _) => @working_cook(town)
+    else => none
+  }
+}
+
+fn Game.hire(edit self, town: Town, applicant: moves.ApplicantNumber, teacher: CookId) {
+  @busy += [teacher, @family.cooks.size]
+  @family.hire(@applicants(town)[applicant], teacher)
+}
+
+// Those who want a town's stove this year, as they'd be entered in the family.
+pub fn Game.applicants(self, town: Town) -> List<Person> {
+  @valley.applicants(@year, town).map(it => Person {
+    name: @family.unused_name(it.name),
+    hands: it.hands,
+    town,
+    last_year: @year + it.years - 1,
+  })
+}
+
+fn Game.give_lesson(edit self, town: Town, teacher: CookId) {
+  proved require @lesson_refusal(town, teacher) is none
+
+  pupil = @working_cook(town) else panic("a lesson with no pupil is refused")
+  @busy += [teacher, pupil]
+  @family.reteach(pupil, teacher)
+}
+
+// What each open branch will take if the year ends now.
+pub fn Game.takings(self) -> List<Takings> {
+  claim every line in result { line.coins >= 0 }
+
+  var lines = List<Takings>()
+  for town in Town.all {
+    cook = @working_cook(town) else continue
+    served = @family.cooks[cook].recipe()
+    lines.push(Takings { year: @year, town, cook, served, coins: @trade(town, served).coins() })
+  }
+
+  lines
+}
+
+fn Game.end_year(edit self) {
+  require not @is_over()
+
+  lines = @takings()
+  @coins += lines.sum(line => line.coins)
+  @ledger += lines
+  @busy.clear()
+  @year += 1
+}

@@ -1,0 +1,102 @@
+import ./towns { home }
+
+fn Game.wait_until(edit self, year: Int) {
+  while @year < year { @play(:end_year) }
+}
+
+// It's year 8. Grandmother taught cook 1 in Plum Ford, who taught cook 2 in Bell Hill, and she
+// taught cook 3 in Tea Steps too.
+fn small_chain() -> Game {
+  var game = Game(1)
+  game.play(:hire(:plum_ford, 0, grandmother))
+  game.wait_until(3)
+  game.play(:hire(:bell_hill, 0, 1))
+  game.wait_until(4)
+  game.play(:hire(:tea_steps, 0, grandmother))
+  game.wait_until(8)
+  game
+}
+
+test "opening a branch costs its price, and the year's end pays for every plate" {
+  var game = Game(1)
+  game.play(:hire(:plum_ford, 2, grandmother))
+  expect game.coins == 200 - 102
+  served = game.valley.applicants(1, :plum_ford)[2].hands.reproduce(recipe.original)
+  plates = game.trade(home, recipe.original).coins() + game.trade(:plum_ford, served).coins()
+  game.play(:end_year)
+  expect (game.year, game.coins) == (2, 98 + plates)
+}
+
+test "a cook has time for one lesson a year, as teacher or as pupil" {
+  var game = Game(1)
+  game.play(:hire(:tea_steps, 0, grandmother))
+  expect game.refusal(:hire(:reed_mill, 0, grandmother)) == :busy("Grandmother")
+  expect game.refusal(:hire(:reed_mill, 0, 1)) == :busy(game.family.name(1))
+  game.play(:end_year)
+  expect game.refusal(:hire(:reed_mill, 0, each(0, 1))) is none
+}
+
+test "each bad move is refused for its own reason" {
+  game = small_chain()
+  expect game.refusal(:hire(:three_bridges, 0, grandmother)) == :out_of_reach
+  expect game.refusal(:hire(:reed_mill, 0, 99)) == :out_of_reach
+  expect game.refusal(:retrain(:bell_hill, each(0, 99))) == :out_of_reach
+  expect game.refusal(:hire(home, 0, 1)) == :grandmother_stays
+  expect game.refusal(:retrain(home, 1)) == :grandmother_stays
+  expect game.refusal(:retrain(:plum_ford, each(1, 2))) == :own_descendant
+  expect game.refusal(:visit_home(:pine_fort)) == :no_cook
+}
+
+test "a move that you can't afford says what's missing" {
+  var game = Game(1)
+  game.play(:hire(:plum_ford, 0, grandmother))
+  game.play(:end_year)
+  expect game.refusal(:hire(:three_bridges, 0, 1)) == :too_poor(232 - game.coins)
+}
+
+test "a visit home makes Grandmother the teacher, which frees a pupil to retrain their old one" {
+  var game = small_chain()
+  coins = game.coins
+  game.play(:visit_home(:bell_hill))
+  expect (game.family.line(2), game.coins) == ([2, 0], coins - 80)
+  game.play(:end_year)
+  game.play(:retrain(:plum_ford, 2))
+  expect game.family.line(1) == [1, 2, 0]
+}
+
+test "travelers remember the old recipe for a year after a lesson" {
+  var game = small_chain()
+  before = game.family.cooks[2].recipe()
+  game.play(:retrain(:bell_hill, 3))
+  expect game.menus().get(:bell_hill) != before and game.remembered().get(:bell_hill) == before
+  game.play(:end_year)
+  expect game.remembered() == game.menus()
+}
+
+test "a branch earns nothing once its cook retires, until they've taught a successor" {
+  var game = small_chain()
+  game.wait_until(game.valley.applicants(1, :plum_ford)[0].years)
+  expect game.working_cook(:plum_ford) == 1
+  game.play(:end_year)
+  expect game.takings().all(line => line.town != :plum_ford)
+  expect game.price(:hire(:plum_ford, 1, 1)) == 80
+  game.play(:hire(:plum_ford, 1, 1))
+  expect game.working_cook(:plum_ford) == 4
+}
+
+test "Grandmother cooks and takes visitors for twenty years" {
+  var game = small_chain()
+  game.wait_until(19)
+  game.play(:hire(:plum_ford, 0, 1))
+  game.wait_until(20)
+  expect game.refusal(:visit_home(:plum_ford)) is none
+  game.wait_until(21)
+  expect game.refusal(:visit_home(:plum_ford)) == :grandmother_retired
+  expect game.refusal(:hire(home, 0, grandmother)) is none
+}
+
+test "nothing can be done after thirty years" (move: Move) {
+  var game = Game(1)
+  game.wait_until(31)
+  expect game.refusal(move) == :game_over
+}

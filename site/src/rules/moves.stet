@@ -1,0 +1,50 @@
+// What a player can do, what it costs, and the reasons for a refusal.
+import ./family { CookId }
+import ./towns { Town }
+import ./valley { applicants_per_town }
+
+pub type ApplicantNumber = Int where 0 <= it < applicants_per_town
+
+// Hiring opens a branch if the town has none, and otherwise replaces its cook.
+pub type Move =
+  | hire(town: Town, applicant: ApplicantNumber, teacher: CookId)
+  | visit_home(town: Town)
+  | retrain(town: Town, teacher: CookId)
+  | end_year
+
+pub fn Move.teacher(self) -> CookId? {
+  match self {
+    :hire(_, _, teacher) | :retrain(_, teacher) => teacher
+    :visit_home(_) => family.grandmother
+    :end_year => none
+  }
+}
+
+pub const successor_price = 80
+pub const retraining_price = 220
+
+pub fn opening_price(town: Town) -> Int { town.households * (5 + 12 * town.roads_from_home) }
+pub fn visit_price(town: Town) -> Int { 40 * town.roads_from_home }
+
+pub type Refusal =
+  | game_over
+  | no_cook
+  | grandmother_stays
+  | grandmother_retired
+  | out_of_reach
+  | own_descendant
+  | busy(name: Text)
+  | too_poor(shortfall: Int)
+
+pub fn Refusal.message(self) -> Text {
+  match self {
+    :game_over => "The thirty years are over."
+    :no_cook => "Nobody is cooking there."
+    :grandmother_stays => "Grandmother won't hear of it."
+    :grandmother_retired => "Grandmother no longer takes visitors."
+    :out_of_reach => "That teacher is too far away."
+    :own_descendant => "Nobody can learn from their own descendant."
+    :busy(name) => "{name} is busy until next year."
+    :too_poor(shortfall) => "You need {shortfall.with_noun("more coin", "more coins")}."
+  }
+}
