@@ -1,13 +1,13 @@
 // How a diner decides. All that they go by is in Diner: a taste, and perhaps a memory.
 import ./recipe { Recipe, distance }
 
-pub const most_for_taste = 10
-const points_per_plate = 8
+pub const most_for_taste = 20
+const points_per_plate = 3
 
 // A traveler adds this many plates for the very dumpling that they remember, and one fewer for
 // each few points of difference, which soon turns the reward into a punishment.
-pub const most_for_memory = 4
-const points_per_remembered_plate = 6
+pub const most_for_memory = 3
+const points_per_remembered_plate = 7
 
 pub data Diner {
   // The dumpling that they'd like best.
@@ -32,7 +32,7 @@ pub fn recognition(memory: Recipe, served: Recipe) -> Int {
 pub proof fn nearer_taste_never_sells_less(taste: Recipe, near: Recipe, far: Recipe) {
   require distance(taste, near) <= distance(taste, far)
   claim Diner { taste }.plates(near) >= Diner { taste }.plates(far)
-  claim Diner { taste }.plates(taste) == 10
+  claim Diner { taste }.plates(taste) == 20
 }
 
 pub proof fn inconsistency_never_pays(taste: Recipe, served: Recipe, like: Recipe, unlike: Recipe) {
@@ -41,7 +41,7 @@ pub proof fn inconsistency_never_pays(taste: Recipe, served: Recipe, like: Recip
     >= Diner { taste, memory: unlike }.plates(served)
 }
 
-pub proof fn a_gap_of_30_is_punished(taste: Recipe, served: Recipe, memory: Recipe) {
-  require distance(memory, served) >= 30 and Diner { taste }.plates(served) > 0
+pub proof fn a_gap_of_28_is_punished(taste: Recipe, served: Recipe, memory: Recipe) {
+  require distance(memory, served) >= 28 and Diner { taste }.plates(served) > 0
   claim Diner { taste, memory }.plates(served) < Diner { taste }.plates(served)
 }

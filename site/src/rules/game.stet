@@ -28,6 +28,9 @@ pub type Game {
 
 pub fn Game.new(number: ValleyNumber) -> Game { Game { valley: Valley(number) } }
 
+// All that the chain has ever taken, which is the score.
+pub fn Game.fortune(self) -> Int { @ledger.sum(line => line.coins) }
+
 pub fn Game.is_over(self) -> Bool { @year > last_year }
 
 // The cook who was hired last in a town. They may have retired since, but can still teach.
@@ -40,6 +43,9 @@ pub fn Game.working_cook(self, town: Town) -> CookId? {
   id = try @latest_cook(town)
   if min(@year, last_year) <= @family.cooks[id].person.last_year { id } else { none }
 }
+
+// This counts a branch that's shuttered too.
+pub fn Game.branch_count(self) -> Size { Town.all.count(town => @latest_cook(town) is not none) }
 
 pub fn Game.menus(self) -> Menus {
   var menus: Menus = Map()
@@ -71,7 +77,7 @@ pub fn Game.price(self, move: Move) -> Int {
 
   match move {
     :hire(town, _, _) => if @latest_cook(town) is none {
-      moves.opening_price(town)
+      moves.opening_price(town, @branch_count())
     } else {
       moves.successor_price
     }
@@ -106,7 +112,7 @@ pub fn Game.traveling_teachers(self) -> List<CookId> {
 }
 
 fn Game.hiring_refusal(self, town: Town, teacher: CookId) -> Refusal? {
-  if @working_cook(town) == grandmother { return :grandmother_stays }
+  if @working_cook(town) is not none { return :stove_taken }
   if not @local_teachers(town).has(teacher) { return :out_of_reach }
   @busy_refusal(teacher)
 }

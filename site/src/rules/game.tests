@@ -9,9 +9,9 @@ fn Game.wait_until(edit self, year: Int) {
 fn small_chain() -> Game {
   var game = Game(1)
   game.play(:hire(:plum_ford, 0, grandmother))
-  game.wait_until(3)
-  game.play(:hire(:bell_hill, 0, 1))
   game.wait_until(4)
+  game.play(:hire(:bell_hill, 0, 1))
+  game.wait_until(6)
   game.play(:hire(:tea_steps, 0, grandmother))
   game.wait_until(8)
   game
@@ -20,11 +20,11 @@ fn small_chain() -> Game {
 test "opening a branch costs its price, and the year's end pays for every plate" {
   var game = Game(1)
   game.play(:hire(:plum_ford, 2, grandmother))
-  expect game.coins == 200 - 102
+  expect game.coins == 200 - 132
   served = game.valley.applicants(1, :plum_ford)[2].hands.reproduce(recipe.original)
   plates = game.trade(home, recipe.original).coins() + game.trade(:plum_ford, served).coins()
   game.play(:end_year)
-  expect (game.year, game.coins) == (2, 98 + plates)
+  expect (game.year, game.coins) == (2, 68 + plates)
 }
 
 test "a cook has time for one lesson a year, as teacher or as pupil" {
@@ -33,6 +33,8 @@ test "a cook has time for one lesson a year, as teacher or as pupil" {
   expect game.refusal(:hire(:reed_mill, 0, grandmother)) == :busy("Grandmother")
   expect game.refusal(:hire(:reed_mill, 0, 1)) == :busy(game.family.name(1))
   game.play(:end_year)
+  expect game.busy.is_empty()
+  game.wait_until(4)
   expect game.refusal(:hire(:reed_mill, 0, each(0, 1))) is none
 }
 
@@ -41,7 +43,7 @@ test "each bad move is refused for its own reason" {
   expect game.refusal(:hire(:three_bridges, 0, grandmother)) == :out_of_reach
   expect game.refusal(:hire(:reed_mill, 0, 99)) == :out_of_reach
   expect game.refusal(:retrain(:bell_hill, each(0, 99))) == :out_of_reach
-  expect game.refusal(:hire(home, 0, 1)) == :grandmother_stays
+  expect game.refusal(:hire(home, 0, 1)) == :stove_taken
   expect game.refusal(:retrain(home, 1)) == :grandmother_stays
   expect game.refusal(:retrain(:plum_ford, each(1, 2))) == :own_descendant
   expect game.refusal(:visit_home(:pine_fort)) == :no_cook
@@ -51,14 +53,14 @@ test "a move that you can't afford says what's missing" {
   var game = Game(1)
   game.play(:hire(:plum_ford, 0, grandmother))
   game.play(:end_year)
-  expect game.refusal(:hire(:three_bridges, 0, 1)) == :too_poor(232 - game.coins)
+  expect game.refusal(:hire(:three_bridges, 0, 1)) == :too_poor(352 - game.coins)
 }
 
 test "a visit home makes Grandmother the teacher, which frees a pupil to retrain their old one" {
   var game = small_chain()
   coins = game.coins
   game.play(:visit_home(:bell_hill))
-  expect (game.family.line(2), game.coins) == ([2, 0], coins - 80)
+  expect (game.family.line(2), game.coins) == ([2, 0], coins - 60)
   game.play(:end_year)
   game.play(:retrain(:plum_ford, 2))
   expect game.family.line(1) == [1, 2, 0]
@@ -79,7 +81,7 @@ test "a branch earns nothing once its cook retires, until they've taught a succe
   expect game.working_cook(:plum_ford) == 1
   game.play(:end_year)
   expect game.takings().all(line => line.town != :plum_ford)
-  expect game.price(:hire(:plum_ford, 1, 1)) == 80
+  expect game.price(:hire(:plum_ford, 1, 1)) == 60
   game.play(:hire(:plum_ford, 1, 1))
   expect game.working_cook(:plum_ford) == 4
 }

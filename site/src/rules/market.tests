@@ -16,11 +16,11 @@ fn travelers_plates(year: Int, from: Town, memory: Recipe) -> Int {
 
 test "the roads get busier in years 9 and 23" {
   expect [1, 8, 9, 22, 23, 30].map(year => travelers_plates(year, :plum_ford, original))
-    == [14, 14, 28, 28, 56, 56]
+    == [23, 23, 46, 46, 92, 92]
 }
 
 test "a branch pays for its neighbor's drift" {
-  expect travelers_plates(1, :plum_ford, Recipe { chili: 160 }) == 4
+  expect travelers_plates(1, :plum_ford, Recipe { chili: 160 }) == 15
 }
 
 test "travelers only come from a branch that's one road away" {

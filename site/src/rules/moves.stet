@@ -5,7 +5,7 @@ import ./valley { applicants_per_town }
 
 pub type ApplicantNumber = Int where 0 <= it < applicants_per_town
 
-// Hiring opens a branch if the town has none, and otherwise replaces its cook.
+// Hiring opens a branch if the town has none, and otherwise replaces a cook who has retired.
 pub type Move =
   | hire(town: Town, applicant: ApplicantNumber, teacher: CookId)
   | visit_home(town: Town)
@@ -20,15 +20,18 @@ pub fn Move.teacher(self) -> CookId? {
   }
 }
 
-pub const successor_price = 80
-pub const retraining_price = 220
+pub const successor_price = 60
+pub const retraining_price = 200
 
-pub fn opening_price(town: Town) -> Int { town.households * (5 + 12 * town.roads_from_home) }
-pub fn visit_price(town: Town) -> Int { 40 * town.roads_from_home }
+// Landlords ask more of a larger chain.
+pub fn opening_price(town: Town, branches: Size) -> Int { 22 * town.households * branches }
+
+pub fn visit_price(town: Town) -> Int { 30 * town.roads_from_home }
 
 pub type Refusal =
   | game_over
   | no_cook
+  | stove_taken
   | grandmother_stays
   | grandmother_retired
   | out_of_reach
@@ -40,6 +43,7 @@ pub fn Refusal.message(self) -> Text {
   match self {
     :game_over => "The thirty years are over."
     :no_cook => "Nobody is cooking there."
+    :stove_taken => "That branch already has a cook."
     :grandmother_stays => "Grandmother won't hear of it."
     :grandmother_retired => "Grandmother no longer takes visitors."
     :out_of_reach => "That teacher is too far away."

@@ -38,7 +38,7 @@ pub fn Valley.new(number: ValleyNumber) -> Valley {
     }
 
     households =
-      List.filled_by(town.households, _ => mix(it => taste.amount(it) + rng.between(-8, 8)))
+      List.filled_by(town.households, _ => mix(it => taste.amount(it) + rng.between(-6, 6)))
     palates.push(Palate { taste, households })
   }
 
@@ -60,7 +60,7 @@ fn all_cravings() -> List<Craving?> {
 
 // Tastes grow stranger with the distance from home, so the far ones take generations to reach.
 fn town_taste(edit rng: random.Rng, town: Town, craving: Craving) -> Recipe {
-  strength = 16 + 8 * town.roads_from_home + rng.below(6)
+  strength = 14 + 7 * town.roads_from_home + rng.below(6)
   mix(it => if it == craving.ingredient { 100 + craving.sign * strength } else { 100 })
 }
 
@@ -78,7 +78,7 @@ pub fn Valley.applicants(self, year: Int, town: Town) -> List<Applicant> {
 // One measure is well off, and the rest are only a little.
 fn odd_hands(edit rng: random.Rng) -> Hands {
   var measures: List<Measure> = List.filled_by(4, _ => rng.between(97, 103))
-  quirk = rng.between(8, 22)
+  quirk = rng.between(10, 25)
   odd_one = rng.below(4)
   measures[odd_one] = if rng.chance(0.5) { 100 + quirk } else { 100 - quirk }
   Hands { flour: measures[0], pork: measures[1], ginger: measures[2], chili: measures[3] }

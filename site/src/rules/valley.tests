@@ -14,13 +14,13 @@ test "home likes the original, and every accident has one town that prefers it" 
 test "each household's taste is near its town's" (number: ValleyNumber, town: Town) {
   valley = Valley(number)
   expect valley.households(town).size == town.households
-  expect valley.households(town).all(taste => recipe.distance(taste, valley.taste(town)) <= 32)
+  expect valley.households(town).all(taste => recipe.distance(taste, valley.taste(town)) <= 24)
 }
 
 test "nobody has Grandmother's hands" (number: ValleyNumber, town: Town, year: u8) {
   applicants = Valley(number).applicants(year, town)
   expect applicants.size == 3
-  expect applicants.all(it => 8 <= it.hands.reproduce(original).drift() <= 31)
+  expect applicants.all(it => 10 <= it.hands.reproduce(original).drift() <= 34)
 }
 
 test "a number always gives the same valley, and each year brings new applicants" {

@@ -1,0 +1,41 @@
+// What a move would lead to, so that a player can see it before paying.
+import ./game { Game }
+import ./market { Menus }
+import ./moves { Move }
+import ./recipe { Recipe }
+import ./towns { Town }
+
+// The changes are in coins a year for the whole chain, once travelers have tried the new recipe.
+pub data Forecast { recipe: Recipe, from_locals: Int, from_travelers: Int }
+
+pub fn Forecast.gain(self) -> Int { @from_locals + @from_travelers }
+
+// This is none for a move that teaches nobody. It doesn't ask whether the move is allowed.
+pub fn forecast(game: Game, move: Move) -> Forecast? {
+  (town, pupil) = match move {
+    :hire(at, applicant, _) => (at, game.applicants(at)[applicant])
+    :visit_home(at) | :retrain(at, _) => (at, game.family.cooks[try game.working_cook(at)].person)
+    :end_year => return none
+  }
+
+  teacher = try game.family.cooks.get(try move.teacher())
+  recipe = pupil.hands.reproduce(teacher.recipe())
+  var menus = game.menus()
+  (locals_before, travelers_before) = settled_trade(game, town, menus)
+  menus[town] = recipe
+  (locals, travelers) = settled_trade(game, town, menus)
+  Forecast {
+    recipe,
+    from_locals: locals - locals_before,
+    from_travelers: travelers - travelers_before,
+  }
+}
+
+// What locals and travelers would spend in a town and its neighbors, if these menus never changed.
+// No other branch is touched by what that town serves.
+fn settled_trade(game: Game, center: Town, menus: Menus) -> (Int, Int) {
+  trades = ([center] + center.neighbors()).filter_map(
+    town => menus.get(town).map(served => market.trade(game.valley, game.year, town, served, menus))
+  )
+  (trades.sum(it => it.from_locals()), trades.sum(it => it.from_travelers()))
+}

@@ -1,0 +1,59 @@
+// Simple players, for tests that need a whole game.
+import ./forecast { forecast }
+import ./game { Game, last_year }
+import ./moves { Move }
+import ./towns { Town }
+import ./valley { ValleyNumber }
+
+// A hasty player fills each empty stove with whoever comes first. A purist hires whoever will stray
+// least. A shrewd one makes the move that pays back soonest.
+pub type Player = idle | hasty | purist | shrewd
+
+pub fn allowed_lessons(game: Game) -> List<Move> {
+  var candidates = List<Move>()
+  for town in Town.all {
+    for teacher in game.local_teachers(town) {
+      for applicant in 0..3 { candidates.push(:hire(town, applicant, teacher)) }
+    }
+
+    candidates.push(:visit_home(town))
+    for teacher in game.traveling_teachers() { candidates.push(:retrain(town, teacher)) }
+  }
+
+  candidates.filter(move => game.refusal(move) is none)
+}
+
+fn vacancies(game: Game) -> List<Move> {
+  if game.year > 26 { return [] }
+  allowed_lessons(game)
+    .filter(move => move is :hire(town, _, _) and game.working_cook(town) is none)
+}
+
+// What a move earns back in the next fifteen years, as a percentage of its price.
+fn payback(game: Game, move: Move) -> Int {
+  years = min(15, last_year + 1 - game.year)
+  (forecast(game, move)?.gain() else 0) * years * 100 / game.price(move)
+}
+
+fn Player.choose(self, game: Game) -> Move? {
+  match self {
+    :idle => none
+    :hasty => vacancies(game).first()
+    :purist => vacancies(game).min_by(move => forecast(game, move)?.recipe.drift() else 0)
+    :shrewd => allowed_lessons(game)
+      .filter(move => payback(game, move) > 100)
+      .max_by(move => payback(game, move))
+  }
+}
+
+// Plays until `year` begins, and returns the game and the moves that led to it.
+pub fn Player.play(self, valley: ValleyNumber, year: Int = 31) -> (Game, List<Move>) {
+  var game = Game(valley), made = List<Move>()
+  while game.year < year {
+    move = @choose(game) else Move.end_year
+    game.play(move) catch refusal { panic("{refusal.message()}") }
+    made.push(move)
+  }
+
+  (game, made)
+}
