@@ -191,6 +191,7 @@ pub fn Game.applicants(self, town: Town) -> List<Person> {
 }
 
 fn Game.give_lesson(edit self, town: Town, teacher: CookId) {
+  require teacher < @family.cooks.size
   proved require @lesson_refusal(town, teacher) is none
 
   pupil = @working_cook(town) else panic("a lesson with no pupil is refused")
