@@ -1,0 +1,34 @@
+// A game as it's saved: its valley and its moves. Loading plays them again, so no saved text can
+// give a family that the rules don't allow.
+import json { Json }
+import ./game { Game }
+import ./moves { Move }
+import ./valley { ValleyNumber }
+
+pub data Diary { valley: ValleyNumber = 1, moves: List<Move> = [] }
+pub Diary is Json
+
+// Fails if the rules refuse any of the moves.
+pub fn Diary.replay(self) -> Game {
+  var game = Game(@valley)
+  for move in @moves { game.play(move) }
+  game
+}
+
+pub fn read(text: Str) -> Diary? {
+  diary = try json.try_decode<Diary>(text)
+  _ = diary.replay() catch _ { return none }
+  diary
+}
+
+pub fn Diary.add(edit self, move: Move) {
+  if @replay().refusal(move) is some(refusal) { fail refusal }
+  @moves.push(move)
+}
+
+// A year that has ended stays ended, or players could peek at next year's applicants.
+pub fn Diary.can_undo(self) -> Bool { @moves.last() is some(move) and move != :end_year }
+
+pub fn Diary.undo(edit self) {
+  if @can_undo() { _ = @moves.pop() }
+}
