@@ -5,7 +5,10 @@ import ./game { Game }
 import ./moves { Move }
 import ./valley { ValleyNumber }
 
-pub data Diary { valley: ValleyNumber = 1, moves: List<Move> = [] }
+// This valley offers a happy accident in its first year, which shows a newcomer the idea.
+const first_valley = 45
+
+pub data Diary { valley: ValleyNumber = first_valley, moves: List<Move> = [] }
 pub Diary is Json
 
 // Fails if the rules refuse any of the moves.

@@ -2,13 +2,13 @@
 import ./recipe { Ingredient, Recipe }
 
 pub table Flavor | color: Literal {
-  faithful       | "#e6d3a8"
-  doughy         | "#b08a62"
-  delicate       | "#8fc6d9"
-  meaty          | "#b5628c"
+  faithful       | "#f0dfb6"
+  doughy         | "#8499d6"
+  delicate       | "#a6d9ea"
+  meaty          | "#d9799c"
   lean           | "#8db563"
   gingery        | "#efb52e"
-  mellow         | "#a596d6"
+  mellow         | "#c6a3dd"
   fiery          | "#e05a3a"
   mild           | "#5db8a2"
 }

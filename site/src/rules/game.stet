@@ -44,6 +44,10 @@ pub fn Game.working_cook(self, town: Town) -> CookId? {
   if min(@year, last_year) <= @family.cooks[id].person.last_year { id } else { none }
 }
 
+pub fn Game.is_shuttered(self, town: Town) -> Bool {
+  @latest_cook(town) is not none and @working_cook(town) is none
+}
+
 // This counts a branch that's shuttered too.
 pub fn Game.branch_count(self) -> Size { Town.all.count(town => @latest_cook(town) is not none) }
 
@@ -104,6 +108,10 @@ pub fn Game.refusal(self, move: Move) -> Refusal? {
   } else {
     objection
   }
+}
+
+pub fn Game.can_hire(self, town: Town) -> Bool {
+  @local_teachers(town).any(teacher => @refusal(:hire(town, 0, teacher)) is none)
 }
 
 // Anyone at a stove will travel to retrain another cook, apart from Grandmother.

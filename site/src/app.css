@@ -1,0 +1,24 @@
+.game {
+  display: grid;
+  grid-template-columns: minmax(0, 1fr);
+  gap: 0.75rem;
+  max-width: 90rem;
+  margin: 0 auto;
+  padding: 0 1rem 1.5rem;
+  background: none;
+  color: var(--ink);
+}
+
+main {
+  display: grid;
+  grid-template-columns: minmax(0, 1fr) 22.5rem;
+  gap: 0.75rem;
+  align-items: start;
+}
+
+.board { overflow: hidden; }
+
+@media (max-width: 60rem) {
+  .game { padding-inline: 0.5rem; }
+  main { grid-template-columns: minmax(0, 1fr); }
+}

@@ -1,0 +1,25 @@
+// Opens the page partway through a game.
+import json
+import test_tabs { BrowserTab, open_blank_tab }
+import ./rules/diary { Diary }
+import ./rules/moves { Move }
+
+pub fn open_after(moves: List<Move>) -> BrowserTab {
+  tab = open_blank_tab()
+  tab.store(:local, "diary", json.encode(Diary { moves }))
+  tab.visit("/")
+  tab
+}
+
+// Leads to year 4 in the first valley. The page tests' figures were worked out by hand from the
+// households' tastes and these recipes, as flour, pork, ginger and chili.
+//
+//   Cook         Town       Hands            Recipe           Takings in years 1 to 4
+//   Grandmother  Old Well   100 100 100 100  100 100 100 100  100 118 118 118
+//   Dai          Plum Ford  100 100 112 102  100 100 112 102   91 111 111 125
+//   Min          Bell Hill  123  97 100  99  123  97 112 101    -   -  88  88
+pub const three_branches: List<Move> = [
+  :hire(:plum_ford, 1, 0), :end_year, :end_year, :hire(:bell_hill, 2, 1), :end_year,
+]
+
+pub fn years(count: Size) -> List<Move> { List.filled(count, Move.end_year) }
