@@ -1,10 +1,10 @@
 // Recipes, and the hands that bend them.
 
-pub table Ingredient | label: Str | measure: Str {
-  flour              | "Flour"    | "handful"
-  pork               | "Pork"     | "scoop"
-  ginger             | "Ginger"   | "thumb"
-  chili              | "Chili"    | "pinch"
+pub table Ingredient | label: Str {
+  flour              | "Flour"
+  pork               | "Pork"
+  ginger             | "Ginger"
+  chili              | "Chili"
 }
 
 // Past these limits it wouldn't hold together as a dumpling, and any cook would stop.

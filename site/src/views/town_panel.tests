@@ -1,0 +1,36 @@
+import test_tabs { css, open_tab }
+import ../visits { open_after, three_branches, years }
+
+with test_tabs
+
+test "a branch shows its cook, their line and their recipe beside the town's taste" {
+  tab = open_after(three_branches)
+  tab.click("Bell Hill")
+  expect tab.texts(css(".cook h3, .cook p")) == [
+    "Min through year 14",
+    "Makes it doughy and gingery, 39 points astray",
+    "Broad palms: 23% more flour",
+    "Grandmother → Dai → Min",
+  ]
+  expect tab.texts(css(".bars b")) == ["+23", "−3", "+12", "+1"]
+  expect tab.attribute(css(".amount.pork"), "d") == "M0 0H-3"
+  expect tab.attribute(css(".taste.flour"), "d") == "M32 -4l3 4l-3 4l-3 -4Z"
+}
+
+test "a branch shows what each household and each party of travelers orders" {
+  tab = open_after(three_branches)
+  tab.click("Plum Ford")
+  expect tab.texts(css(".households li")) == ["17", "15", "16", "15", "15", "13"]
+  expect tab.texts(css(".parties q"))
+    == ["This reminds me of Old Well.", "Not quite what I had in Bell Hill."]
+  expect tab.texts(css(".parties span")) == ["20", "14"]
+  expect tab.texts(css(".takings")) == ["+91", "+34"]
+}
+
+test "a town with no cook says why" {
+  tab = open_after(three_branches + years(11))
+  tab.click("Bell Hill")
+  expect tab.has_text(css(".vacancy"), "Min has retired")
+  tab.click("Heron Port")
+  expect tab.has_text(css(".vacancy"), "Open a branch in a neighboring town first.")
+}
