@@ -1,4 +1,5 @@
 // What a move would lead to, so that a player can see it before paying.
+import ./family { Cook, Person }
 import ./game { Game }
 import ./market { Menus }
 import ./moves { Move }
@@ -6,7 +7,13 @@ import ./recipe { Recipe }
 import ./towns { Town }
 
 // The changes are in coins a year for the whole chain, once travelers have tried the new recipe.
-pub data Forecast { recipe: Recipe, from_locals: Int, from_travelers: Int }
+pub data Forecast {
+  teacher: Cook,
+  pupil: Person,
+  recipe: Recipe,
+  from_locals: Int,
+  from_travelers: Int,
+}
 
 pub fn Forecast.gain(self) -> Int { @from_locals + @from_travelers }
 
@@ -25,6 +32,8 @@ pub fn forecast(game: Game, move: Move) -> Forecast? {
   menus[town] = recipe
   (locals, travelers) = settled_trade(game, town, menus)
   Forecast {
+    teacher,
+    pupil,
     recipe,
     from_locals: locals - locals_before,
     from_travelers: travelers - travelers_before,

@@ -114,6 +114,15 @@ pub fn Game.can_hire(self, town: Town) -> Bool {
   @local_teachers(town).any(teacher => @refusal(:hire(town, 0, teacher)) is none)
 }
 
+// Whether a move is allowed, or only waits on money or on somebody's time.
+pub fn Game.is_conceivable(self, move: Move) -> Bool {
+  @refusal(move) is none | some(:busy(_)) | some(:too_poor(_))
+}
+
+pub fn Game.retrainings(self, town: Town) -> List<Move> {
+  @traveling_teachers().map(id => Move.retrain(town, id)).filter(move => @is_conceivable(move))
+}
+
 // Anyone at a stove will travel to retrain another cook, apart from Grandmother.
 pub fn Game.traveling_teachers(self) -> List<CookId> {
   Town.all.filter_map(town => @working_cook(town)).filter(id => id != grandmother)
@@ -129,11 +138,13 @@ fn Game.lesson_refusal(self, town: Town, teacher: CookId) -> Refusal? {
   pupil = @working_cook(town) else return :no_cook
   if pupil == grandmother { return :grandmother_stays }
   if @family.descends_from(teacher, pupil) { return :own_descendant }
-  if @busy.has(pupil) { @busy_refusal(pupil) } else { @busy_refusal(teacher) }
+  if @is_busy(pupil) { @busy_refusal(pupil) } else { @busy_refusal(teacher) }
 }
 
+pub fn Game.is_busy(self, id: CookId) -> Bool { @busy.has(id) }
+
 fn Game.busy_refusal(self, id: CookId) -> Refusal? {
-  if @busy.has(id) { :busy(@family.name(id)) } else { none }
+  if @is_busy(id) { :busy(@family.name(id)) } else { none }
 }
 
 // This is the only way to change a game.

@@ -1,4 +1,4 @@
-aside { display: grid; gap: 0.75rem; padding: 0.9rem 1rem 1rem; scroll-margin-top: 7rem; }
+aside { display: grid; gap: 0.75rem; padding: 0.9rem 1rem 1rem; scroll-margin-top: 7rem; outline: none; }
 h2 { font-size: 1.5rem; }
 h3 { font-size: 1.15rem; }
 h3 small { color: var(--soft-ink); font: 0.78rem var(--font-sans); }

@@ -4,6 +4,7 @@ import ../rules/game { Game }
 import ../rules/towns { Town }
 import ./diners { Diners }
 import ./dumpling { DumplingIcon }
+import ./errands { Errands }
 import ./hand { Hand, quirk }
 import ./recipe_bars { RecipeBars }
 import ./words { lineage, tenure }
@@ -11,7 +12,7 @@ import ./words { lineage, tenure }
 pub view TownPanel(game: Game, town: Town) {
   taste = game.valley.taste(town)
 
-  <aside id="town-panel" class="sheet" aria-label="About {town.label}">
+  <aside id="town-panel" class="sheet" tabindex="-1" aria-label="About {town.label}">
     <hgroup>
       <h2>{town.label}</h2>
       <p class="note">"{town.households} households, who like it {flavor_of(taste).name}"</p>
@@ -25,6 +26,7 @@ pub view TownPanel(game: Game, town: Town) {
       <section><RecipeBars recipe={none} taste={taste}/><BarsKey/></section>
       <p class="vacancy">{vacancy(game, town)}</p>
     }
+    <Errands game={game} town={town} key={town}/>
   </aside>
 }
 

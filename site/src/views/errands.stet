@@ -1,0 +1,39 @@
+import ../rules/game { Game }
+import ../rules/moves { Move }
+import ../rules/towns { Town }
+import ./lesson_dialog { Errand, LessonDialog }
+
+// The buttons for what can be done in a town. Looking is free, so they work with an empty purse.
+pub view Errands(game: Game, town: Town) {
+  var open: Errand? = none
+
+  <div class="errands">
+    for errand in Errand.all {
+      move = example_move(game, town, errand) else continue
+      <button class.primary={errand == :hire} on.click={@open = errand}>
+        "{label(errand, game.is_shuttered(town))} · {game.price(move).with_commas()}"
+      </button>
+    }
+  </div>
+  if @open is some(errand) {
+    <LessonDialog game={game} town={town} errand={errand} on.close={@open = none}/>
+  }
+}
+
+table label(errand: Errand, is_shuttered: Bool) -> Str {
+  :hire       | false => "Open a branch"
+  :hire       | true  => "Hire a successor"
+  :visit_home | _     => "Visit home"
+  :retrain    | _     => "Retrain"
+}
+
+// One of an errand's moves, which all cost the same. It's none if the errand makes no sense here.
+fn example_move(game: Game, town: Town, errand: Errand) -> Move? {
+  moves: List<Move> = match errand {
+    :hire => game.local_teachers(town).map(teacher => Move.hire(town, 0, teacher))
+    :visit_home => [:visit_home(town)]
+    :retrain => game.retrainings(town)
+  }
+
+  moves.first_where(move => game.is_conceivable(move))
+}

@@ -1,0 +1,98 @@
+// The dialog in which a player compares lessons, and pays for one.
+import widgets/dialog
+import ../rules/family { CookId }
+import ../rules/flavor { flavor_of }
+import ../rules/forecast { forecast }
+import ../rules/game { Game }
+import ../rules/moves { Move }
+import ../rules/towns { Town }
+import ../rules/valley { applicants_per_town }
+import ../session
+import ./dumpling { DumplingIcon }
+import ./offer { Offer }
+
+pub type Errand = hire | visit_home | retrain
+
+pub view LessonDialog(game: Game, town: Town, errand: Errand, on.close) {
+  var teacher = first_free_teacher(game, town)
+
+  fn choose(move: Move) {
+    session.play(move)
+    on.close()
+  }
+
+  <dialog.Dialog
+    class="lesson"
+    class.single={errand == :visit_home}
+    aria-labelledby="lesson-title"
+    on.close={on.close()}
+  >
+    <h2 id="lesson-title" tabindex="-1" autofocus>{title(town, errand)}</h2>
+    <p class="note">
+      "{explanation(errand)} {town.label} likes it {flavor_of(game.valley.taste(town)).name} (◆)."
+    </p>
+    if errand == :hire {
+      <TeacherChoice game={game} town={town} chosen={edit @teacher}/>
+    }
+    <div class="offers">
+      for i, move in offers(game, town, errand, @teacher) key i {
+        <Offer game={game} town={town} move={move} on.accept={choose(move)}/>
+      }
+    </div>
+    <footer>
+      <p class="note">
+        "Forecasts are for the whole chain, on today's roads, once travelers have tried the recipe."
+      </p>
+      <button on.click={on.close()}>"Not now"</button>
+    </footer>
+  </dialog.Dialog>
+}
+
+fn title(town: Town, errand: Errand) -> Text {
+  match errand {
+    :hire => "Who will cook in {town.label}?"
+    :visit_home => "A visit home"
+    :retrain => "Who will retrain the cook in {town.label}?"
+  }
+}
+
+table explanation(errand: Errand) -> Str {
+  :hire       => "Each would copy the teacher with their own hands. Three others will apply next year."
+  :visit_home => "Grandmother shows the recipe afresh, though the cook's hands are what they always were."
+  :retrain    => "The cook starts over from a new teacher's recipe. Their own pupils carry on as before."
+}
+
+fn offers(game: Game, town: Town, errand: Errand, teacher: CookId?) -> List<Move> {
+  match errand {
+    :hire if teacher is some(id) =>
+      List.filled_by(applicants_per_town, number => Move.hire(town, number, id))
+    :hire => []
+    :visit_home => [:visit_home(town)]
+    :retrain => game.retrainings(town).sorted_by(move => -(forecast(game, move)?.gain() else 0))
+  }
+}
+
+fn first_free_teacher(game: Game, town: Town) -> CookId? {
+  teachers = game.local_teachers(town)
+  teachers.first_where(id => not game.is_busy(id)) else teachers.first()
+}
+
+view TeacherChoice(game: Game, town: Town, edit chosen: CookId?) {
+  <div class="teachers" role="group" aria-label="Teacher">
+    "Taught by"
+    for id in game.local_teachers(town) {
+      cook = game.family.cooks.get(id) else continue
+      <button
+        aria-label="Taught by {cook.person.name}"
+        aria-pressed={@chosen == id}
+        on.click={@chosen = id}
+      >
+        <DumplingIcon recipe={cook.recipe()} size={28}/>
+        {cook.person.name}
+        <small>
+          if game.is_busy(id) { "busy" } else { {cook.person.town.label} }
+        </small>
+      </button>
+    }
+  </div>
+}

@@ -1,0 +1,88 @@
+import test_tabs { css, open_tab }
+import ../visits { open_after, three_branches, years }
+
+with test_tabs
+
+test "opening a branch compares the applicants, and hires the one that's chosen" {
+  tab = open_tab("/")
+  tab.click("Plum Ford")
+  tab.click("Open a branch · 132")
+  expect tab.texts(css(".offer .outcome")) == ["faithful", "gingery", "meaty"]
+  expect tab.texts(css(".offer:nth-child(2) :is(h3, .note, strong)")) == [
+    "Dai stays through year 16",
+    "Big thumbs: 12% more ginger",
+    "+129 a year",
+    "+91 locals, +38 travelers",
+  ]
+  tab.double_click("Hire Dai for 132")
+  expect tab.count(css("dialog")) == 0
+  expect tab.texts(css(".figures dd, .due")) == ["1 of 30", "68", "0", "+191"]
+}
+
+test "leaving the dialog costs nothing" {
+  tab = open_tab("/")
+  tab.click("Plum Ford")
+  tab.click("Open a branch · 132")
+  if each(true, false) { tab.click("Not now") } else { tab.press("escape") }
+  expect tab.count(css("dialog")) == 0
+  expect tab.texts(css(".figures dd, .due")) == ["1 of 30", "200", "0", "+100"]
+}
+
+test "an offer that can't be taken says why" {
+  tab = open_after([:hire(:plum_ford, 1, 0)])
+  tab.click("Bell Hill")
+  tab.click("Open a branch · 308")
+  expect tab.is_disabled("Hire Wen for 308")
+  expect tab.texts(css(".refusal"))[0] == "Dai is busy until next year."
+  tab.click("Not now")
+  tab.click("End the year")
+  tab.click("Open a branch · 308")
+  expect tab.texts(css(".refusal"))[0] == "You need 49 more coins."
+}
+
+test "a visit home takes out the teacher's drift, and leaves the cook's own" {
+  tab = open_after(three_branches)
+  tab.click("Bell Hill")
+  tab.click("Visit home · 60")
+  expect tab.texts(css(".forecast > *")) == ["+17 a year", "+24 locals, −7 travelers"]
+  tab.click("Learn from Grandmother for 60")
+  expect tab.texts(css(".bars b")) == ["+23", "−3", "0", "−1"]
+  expect tab.is_visible("Grandmother → Min")
+}
+
+test "retraining offers no descendant as a teacher" {
+  tab = open_after(three_branches)
+  tab.click("Plum Ford")
+  expect tab.texts(css(".errands button")) == ["Visit home · 30"]
+}
+
+test "a former pupil can retrain their teacher" {
+  tab = open_after(three_branches + [:visit_home(:bell_hill), :end_year])
+  tab.click("Plum Ford")
+  tab.click("Retrain · 200")
+  tab.click("Learn from Min for 200")
+  expect tab.texts(css(".bars b")) == ["+23", "−3", "+12", "+1"]
+  expect tab.is_visible("Grandmother → Min → Dai")
+}
+
+test "a successor learns from whichever teacher is chosen" {
+  tab = open_after(three_branches + years(11))
+  (teacher, line) = each(("Min", "Grandmother → Dai → Min"), ("Dai", "Grandmother → Dai"))
+  tab.click("Bell Hill")
+  tab.click("Hire a successor · 60")
+  tab.click("Taught by {teacher}")
+  name = tab.texts(css(".offer h3"))[0].cut(' ').0
+  tab.click(css(".offer:first-child button"))
+  expect tab.is_visible("{line} → {name}")
+}
+
+test "an offer follows a move that's made in another tab" {
+  (first, second) = (open_tab("/"), open_tab("/"))
+  for tab in [first, second] {
+    tab.click("Plum Ford")
+    tab.click("Open a branch · 132")
+  }
+
+  first.click("Hire Dai for 132")
+  expect second.texts(css(".refusal"))[0] == "That branch already has a cook."
+}
