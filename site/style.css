@@ -5,6 +5,7 @@
 :root {
   --font-heading: "Iowan Old Style", "Palatino Linotype", Palatino, Georgia, "Liberation Serif", serif;
   --radius: 10px;
+  --secondary: #efe2c4;
   --ink: #43301f;
   --soft-ink: #715c47;
   --paper: #f7efdd;
@@ -18,6 +19,7 @@
 
 html, body { background: var(--paper); }
 h1, h2, h3 { font-family: var(--font-heading); }
+p, h1, h2, h3 { margin: 0; }
 svg text { fill: var(--ink); }
 
 .sheet {

@@ -12,7 +12,7 @@ test "opening a branch compares the applicants, and hires the one that's chosen"
     "Dai stays through year 16",
     "Big thumbs: 12% more ginger",
     "+129 a year",
-    "+91 locals, +38 travelers",
+    "+91 from locals, +38 from travelers",
   ]
   tab.double_click("Hire Dai for 132")
   expect tab.count(css("dialog")) == 0
@@ -44,7 +44,7 @@ test "a visit home takes out the teacher's drift, and leaves the cook's own" {
   tab = open_after(three_branches)
   tab.click("Bell Hill")
   tab.click("Visit home · 60")
-  expect tab.texts(css(".forecast > *")) == ["+17 a year", "+24 locals, −7 travelers"]
+  expect tab.texts(css(".forecast > *")) == ["+17 a year", "+24 from locals, −7 from travelers"]
   tab.click("Learn from Grandmother for 60")
   expect tab.texts(css(".bars b")) == ["+23", "−3", "0", "−1"]
   expect tab.is_visible("Grandmother → Min")

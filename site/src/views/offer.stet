@@ -38,7 +38,7 @@ pub view Offer(game: Game, town: Town, move: Move, on.accept) {
         "{signed(outcome.gain())} a year"
       </strong>
       <span class="note">
-        "{signed(outcome.from_locals)} locals, {signed(outcome.from_travelers)} travelers"
+        "{signed(outcome.from_locals)} from locals, {signed(outcome.from_travelers)} from travelers"
       </span>
     </p>
     <button class="primary" disabled={refusal is not none} on.click={on.accept()}>
