@@ -31,3 +31,8 @@ svg text { fill: var(--ink); }
 .note { color: var(--soft-ink); font-size: 0.82rem; }
 .gain { color: var(--good); }
 .loss { color: var(--bad); }
+
+/* On a phone a picture scrolls sideways, since its words would be too small if it shrank. */
+.scroller { overflow-x: auto; }
+.scroller > svg { display: block; width: 100%; min-width: 38rem; text-anchor: middle; user-select: none; }
+.legend { padding: 0.5rem 1rem; }

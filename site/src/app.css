@@ -16,10 +16,6 @@ main {
   align-items: start;
 }
 
-.board { overflow: hidden; }
-.board > header { display: flex; flex-wrap: wrap; align-items: center; gap: 0.4rem 1.5rem; min-height: 3.3rem; padding: 0.3rem 1rem; }
-.news { flex: 1 1 18rem; font: italic 1.02rem/1.25 var(--font-heading); }
-
 @media (max-width: 60rem) {
   .game { padding-inline: 0.5rem; }
   main { grid-template-columns: minmax(0, 1fr); }

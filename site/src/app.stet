@@ -1,20 +1,16 @@
 import widgets/toasts
 import widgets/tooltips
-import ./rules/news { news }
 import ./session
 import ./views/timeline { Timeline }
 import ./views/top_bar { TopBar }
 import ./views/town_panel { TownPanel }
-import ./views/valley_map { ValleyMap }
+import ./views/board { Board }
 
 view Page() {
   <div class="game light">
     <TopBar game={session.current}/>
     <main>
-      <section class="sheet board">
-        <header><p class="news" role="status">{news(session.current)}</p></header>
-        <ValleyMap game={session.current}/>
-      </section>
+      <Board game={session.current}/>
       <TownPanel game={session.current} town={session.selected}/>
       <Timeline game={session.current}/>
     </main>

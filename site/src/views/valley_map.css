@@ -1,8 +1,3 @@
-/* On a phone the map scrolls sideways, since its words would be too small if it shrank. */
-.scroller { overflow-x: auto; }
-svg { display: block; width: 100%; min-width: 38rem; text-anchor: middle; user-select: none; }
-.legend { padding: 0.5rem 1rem; }
-
 .track { stroke: #b9a071; stroke-width: 2.5; stroke-dasharray: 2 7; stroke-linecap: round; }
 .road { --tone: #94742f; }
 .road.alike { --tone: #4d8452; }

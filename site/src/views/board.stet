@@ -1,0 +1,36 @@
+import widgets/tabs
+import ../rules/game { Game }
+import ../rules/news { news }
+import ./family_tree { FamilyTree }
+import ./valley_map { ValleyMap }
+
+table Picture | label: Str {
+  valley      | "Valley"
+  tree        | "Family tree"
+}
+
+// The large picture, with its tabs and the year's news.
+pub view Board(game: Game) {
+  var shown = Picture.valley
+
+  <section class="sheet board">
+    <header>
+      <tabs.Tabs
+        id="pictures"
+        aria-label="Pictures"
+        items={Picture.all}
+        selected={@shown}
+        on.select={@shown = value}
+      >
+        view label(picture) { {picture.label} }
+      </tabs.Tabs>
+      <p class="news" role="status">{news(game)}</p>
+    </header>
+    <tabs.Panel id="pictures" class="picture">
+      match @shown {
+        :valley => <ValleyMap game={game}/>
+        :tree => <FamilyTree game={game}/>
+      }
+    </tabs.Panel>
+  </section>
+}
