@@ -4,17 +4,27 @@ import ./session
 import ./views/timeline { Timeline }
 import ./views/top_bar { TopBar }
 import ./views/town_panel { TownPanel }
-import ./views/board { Board }
+import ./views/board { Board, Picture }
+import ./views/cook_table { CookTable }
+import ./rules/game { Game }
 
 view Page() {
   <div class="game light">
     <TopBar game={session.current}/>
-    <main>
-      <Board game={session.current}/>
-      <TownPanel game={session.current} town={session.selected}/>
-      <Timeline game={session.current}/>
-    </main>
+    <Main game={session.current} key={session.current.is_over()}/>
     <tooltips.Tooltips/>
     <toasts.ToastList/>
   </div>
+}
+
+// This starts over when the game ends or a new one begins, which brings up the right picture.
+view Main(game: Game) {
+  var shown = if game.is_over() { Picture.tasting } else { Picture.valley }
+
+  <main>
+    <Board game={game} shown={edit @shown}/>
+    <TownPanel game={game} town={session.selected}/>
+    <Timeline game={game}/>
+    if @shown == :tasting { <CookTable game={game}/> }
+  </main>
 }

@@ -2,17 +2,17 @@ import widgets/tabs
 import ../rules/game { Game }
 import ../rules/news { news }
 import ./family_tree { FamilyTree }
+import ./tasting_chart { TastingChart }
 import ./valley_map { ValleyMap }
 
-table Picture | label: Str {
-  valley      | "Valley"
-  tree        | "Family tree"
+pub table Picture | label: Str {
+  valley          | "Valley"
+  tree            | "Family tree"
+  tasting         | "Tasting chart"
 }
 
 // The large picture, with its tabs and the year's news.
-pub view Board(game: Game) {
-  var shown = Picture.valley
-
+pub view Board(game: Game, edit shown: Picture) {
   <section class="sheet board">
     <header>
       <tabs.Tabs
@@ -30,6 +30,7 @@ pub view Board(game: Game) {
       match @shown {
         :valley => <ValleyMap game={game}/>
         :tree => <FamilyTree game={game}/>
+        :tasting => <TastingChart game={game}/>
       }
     </tabs.Panel>
   </section>

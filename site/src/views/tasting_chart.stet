@@ -1,0 +1,100 @@
+// The whole family in one steamer. Grandmother is in the middle, a dumpling's distance from her
+// plate is its drift, and its area is what its cook has earned.
+import math { tau }
+import ../rules/family { Family, grandmother }
+import ../rules/flavor { describe }
+import ../rules/game { Game }
+import ../rules/tasting { earnings }
+import ../rules/tree_layout { family_order }
+import ./dumpling { Dumpling }
+
+const plate_radius = 56.0
+const outer_radius = 240.0
+const rim_radius = 297.0
+const ring_count = 4
+
+// Each cook has a spoke of their own, beside their teacher's, so that no two names collide.
+data Seat { angle: F64, radius: F64 }
+
+fn Seat.point(self) -> Text {
+  "{(@radius * @angle.sin()).round().to_int_clamped(-999, 999)} {(-@radius * @angle.cos()).round().to_int_clamped(-999, 999)}"
+}
+
+// The points of drift between one ring and the next, which is a multiple of 5.
+fn ring_step(family: Family) -> Int {
+  furthest = family.cooks.map(cook => cook.recipe().drift()).max() else 0
+  5 * max(1, furthest.ceil_div(5 * ring_count))
+}
+
+fn seating(family: Family) -> List<Seat> {
+  per_point = (outer_radius - plate_radius) / F64(ring_count * ring_step(family))
+  var seats = List.filled(family.cooks.size, Seat { angle: 0.0, radius: 0.0 })
+  for spoke, id in family_order(family) {
+    if id == grandmother { continue }
+    seats[id] = Seat {
+      angle: tau * F64(spoke) / F64(seats.size),
+      radius: plate_radius + per_point * F64(family.cooks[id].recipe().drift()),
+    }
+  }
+
+  seats
+}
+
+// A cook who has earned next to nothing is still drawn large enough to see.
+fn scale_for(earned: Int, best: Int) -> F64 {
+  max(0.3, 1.3 * (F64(earned) / F64(max(1, best))).sqrt())
+}
+
+pub view TastingChart(game: Game) {
+  seats = seating(game.family)
+  earned = earnings(game)
+  best = earned.max() else 0
+
+  <svg
+    class="steamer"
+    viewBox="-340 -340 680 680"
+    role="group"
+    aria-label="Every cook's drift and takings"
+  >
+    <Steamer step={ring_step(game.family)}/>
+    for id, cook in game.family.cooks key id {
+      teacher = cook.teacher else continue
+      <path class="spoke" d="M{seats[id].point()}L{Seat { ..seats[id], radius: 268.0 }.point()}"/>
+      <path class="teaching" d="M{seats[teacher].point()}L{seats[id].point()}"/>
+      <g
+        class="place-card"
+        transform="translate({Seat { ..seats[id], radius: rim_radius }.point()})"
+      >
+        <text class="name" y="-1">{cook.person.name}</text>
+        <text y="13">{earned[id].with_commas()}</text>
+      </g>
+    }
+    for id, cook in game.family.cooks key id {
+      about = "{cook.person.name}: {describe(cook.recipe())}, {cook.recipe().drift()} astray, {earned[id].with_commas()} coins"
+      <g
+        id="taste-{id}"
+        transform="translate({seats[id].point()}) scale({scale_for(earned[id], best).to_fixed(2)})"
+        role="img"
+        aria-label={about}
+        data-tip={about}
+      >
+        <g class="served" style.animation-delay="{60 * id}ms"><Dumpling recipe={cook.recipe()}/></g>
+      </g>
+    }
+    <text class="matriarch" y="39">"Grandmother"</text>
+  </svg>
+  <p class="note legend">
+    "The larger the dumpling, the more its cook earned. The further out, the more their latest recipe strays. Lines run from teacher to pupil."
+  </p>
+}
+
+view Steamer(step: Int) {
+  <circle class="rim" r="328"/>
+  <circle class="cloth" r="268"/>
+  <circle class="plate" r={plate_radius}/>
+  for ring in 1..=ring_count {
+    radius = plate_radius + (outer_radius - plate_radius) * F64(ring) / F64(ring_count)
+    <circle class="ring" r={radius}/>
+    <text class="ring-label" y={4.0 - radius}>"{ring * step}"</text>
+  }
+}

@@ -1,0 +1,42 @@
+import test_tabs { css, open_tab }
+import ../visits { open_after, three_branches, years }
+
+with test_tabs
+
+test "each dumpling is placed by its drift and sized by its takings" {
+  tab = open_after(three_branches)
+  tab.click("Tasting chart")
+  expect tab.texts(css(".ring-label")) == ["10", "20", "30", "40"]
+  expect tab.texts(css(".place-card text")) == ["Dai", "313", "Min", "88"]
+  expect tab.attribute(css("#taste-0"), "transform") == "translate(0 0) scale(1.30)"
+
+  // Dai is 56 + 4.6 × 14 units out at 120°, and Min is 56 + 4.6 × 39 out at 240°.
+  expect tab.attribute(css("#taste-1"), "transform") == "translate(104 60) scale(1.25)"
+  expect tab.attribute(css("#taste-2"), "transform") == "translate(-204 118) scale(0.67)"
+  expect tab.count(css(`.teaching[d="M104 60L-204 118"]`)) == 1
+}
+
+test "the table ranks the cooks by their takings" {
+  tab = open_after(three_branches + years(5))
+  tab.click("Tasting chart")
+  expect tab.texts(css("td")).filter(text => text != "") == [
+    "Dai", "Plum Ford", "Grandmother", "gingery", "1", "14", "938",
+    "Grandmother", "Old Well", "nobody", "faithful", "0", "0", "926",
+    "Min", "Bell Hill", "Dai", "doughy and gingery", "2", "39", "528",
+  ]
+}
+
+test "the chart can be seen before anything is sold" {
+  tab = open_tab("/")
+  tab.click("Tasting chart")
+  expect tab.attribute(css("#taste-0"), "aria-label") == "Grandmother: faithful, 0 astray, 0 coins"
+}
+
+test "the thirtieth year ends in the tasting" {
+  tab = open_after(three_branches + years(26))
+  expect tab.count(css(".steamer")) == 0
+  tab.click("End the year")
+  expect tab.count(css(".steamer")) == 1 and not tab.is_visible("End the year")
+  tab.click("Valley")
+  expect tab.count(css(".errands button")) == 0
+}
