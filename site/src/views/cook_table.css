@@ -1,1 +1,1 @@
-section { grid-column: 1; overflow: hidden; padding: 0.5rem 1rem; --background: var(--sheet); --card: var(--sheet); }
+section { grid-column: 1; overflow: hidden; padding: 0.5rem 1rem; background: var(--background); }

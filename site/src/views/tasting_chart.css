@@ -7,7 +7,7 @@
 .spoke { stroke: var(--bamboo); stroke-dasharray: 2 4; }
 .teaching { stroke: var(--dark-bamboo); stroke-width: 1.8; opacity: 0.8; }
 .name { font: bold 15px var(--font-heading); }
-.matriarch { font: bold 12px var(--font-heading); }
+.matriarch { font: bold 14px var(--font-heading); paint-order: stroke; stroke: white; stroke-width: 5; }
 .legend { text-align: center; }
 
 @media (prefers-reduced-motion: no-preference) {

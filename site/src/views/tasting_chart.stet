@@ -8,8 +8,8 @@ import ../rules/tasting { earnings }
 import ../rules/tree_layout { family_order }
 import ./dumpling { Dumpling }
 
-const plate_radius = 56.0
-const outer_radius = 240.0
+const plate_radius = 86.0
+const outer_radius = 246.0
 const rim_radius = 297.0
 const ring_count = 4
 
@@ -42,7 +42,7 @@ fn seating(family: Family) -> List<Seat> {
 
 // A cook who has earned next to nothing is still drawn large enough to see.
 fn scale_for(earned: Int, best: Int) -> F64 {
-  max(0.3, 1.3 * (F64(earned) / F64(max(1, best))).sqrt())
+  max(0.3, 1.1 * (F64(earned) / F64(max(1, best))).sqrt())
 }
 
 pub view TastingChart(game: Game) {
@@ -69,7 +69,9 @@ pub view TastingChart(game: Game) {
         <text y="13">{earned[id].with_commas()}</text>
       </g>
     }
-    for id, cook in game.family.cooks key id {
+    // The smallest are set down last, so that none is hidden.
+    for id in family_order(game.family).sorted_by(it => -earned[it]) {
+      cook = game.family.cooks[id]
       about = "{cook.person.name}: {describe(cook.recipe())}, {cook.recipe().drift()} astray, {earned[id].with_commas()} coins"
       <g
         id="taste-{id}"

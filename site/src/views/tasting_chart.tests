@@ -8,12 +8,12 @@ test "each dumpling is placed by its drift and sized by its takings" {
   tab.click("Tasting chart")
   expect tab.texts(css(".ring-label")) == ["10", "20", "30", "40"]
   expect tab.texts(css(".place-card text")) == ["Dai", "313", "Min", "88"]
-  expect tab.attribute(css("#taste-0"), "transform") == "translate(0 0) scale(1.30)"
+  expect tab.attribute(css("#taste-0"), "transform") == "translate(0 0) scale(1.10)"
 
-  // Dai is 56 + 4.6 × 14 units out at 120°, and Min is 56 + 4.6 × 39 out at 240°.
-  expect tab.attribute(css("#taste-1"), "transform") == "translate(104 60) scale(1.25)"
-  expect tab.attribute(css("#taste-2"), "transform") == "translate(-204 118) scale(0.67)"
-  expect tab.count(css(`.teaching[d="M104 60L-204 118"]`)) == 1
+  // Dai is 86 + 4 × 14 units out at 120°, and Min is 86 + 4 × 39 out at 240°.
+  expect tab.attribute(css("#taste-1"), "transform") == "translate(123 71) scale(1.06)"
+  expect tab.attribute(css("#taste-2"), "transform") == "translate(-210 121) scale(0.56)"
+  expect tab.count(css(`.teaching[d="M123 71L-210 121"]`)) == 1
 }
 
 test "the table ranks the cooks by their takings" {

@@ -7,7 +7,7 @@ ul, ol, li { margin: 0; padding: 0; list-style: none; }
 
 ol { display: grid; grid-auto-flow: column; grid-auto-columns: minmax(0, 1fr); gap: 0.4%; }
 ol li { position: relative; color: var(--soft-ink); font-size: 0.7rem; text-align: center; }
-.bar { display: flex; flex-direction: column-reverse; height: 4.5rem; overflow: hidden; border-radius: 3px; background: #faf4e4; }
+.bar { display: flex; flex-direction: column-reverse; height: 4.5rem; overflow: hidden; border-radius: 3px; border-bottom: 2px solid var(--bamboo); }
 .now .bar { box-shadow: inset 0 0 0 2px var(--bad); }
 .now .year { color: var(--bad); font-weight: bold; }
 .landmark { position: absolute; top: 100%; left: 50%; translate: -50%; font-style: italic; white-space: nowrap; }
