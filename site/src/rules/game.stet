@@ -18,6 +18,8 @@ pub type Game {
   pub readonly year: Int = 1,
   pub readonly coins: Int = starting_coins,
   pub readonly spent: Int = 0,
+  // The part of `spent` that went on visits home and retraining.
+  pub readonly tuition: Int = 0,
   pub readonly ledger: List<Takings> = [],
   // Those who have given or taken a lesson this year.
   busy: List<CookId> = [],
@@ -28,8 +30,10 @@ pub type Game {
 
 pub fn Game.new(number: ValleyNumber) -> Game { Game { valley: Valley(number) } }
 
-// All that the chain has ever taken, which is the score.
-pub fn Game.fortune(self) -> Int { @ledger.sum(line => line.coins) }
+pub fn Game.total_takings(self) -> Int { @ledger.sum(line => line.coins) }
+
+// The score. Tuition comes out of it, so a lesson is costly even when the purse is full.
+pub fn Game.fortune(self) -> Int { @total_takings() - @tuition }
 
 pub fn Game.is_over(self) -> Bool { @year > last_year }
 
@@ -177,6 +181,7 @@ pub fn Game.play(edit self, move: Move) {
   price = @price(move)
   @coins -= price
   @spent += price
+  if move is :visit_home(_) | :retrain(_, _) { @tuition += price }
 
   match move {
     :hire(town, applicant, teacher) => @hire(town, applicant, teacher)

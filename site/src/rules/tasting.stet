@@ -9,7 +9,7 @@ pub fn earnings(game: Game) -> List<Int> {
   }
 
   // No coin is left out, or credited to two cooks.
-  claim result.sum() == game.fortune()
+  claim result.sum() == game.total_takings()
 
   var totals: List<Int> = List.filled(game.family.cooks.size, 0)
   for line in game.ledger { totals[line.cook] += line.coins }

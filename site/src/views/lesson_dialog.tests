@@ -48,6 +48,9 @@ test "a visit home takes out the teacher's drift, and leaves the cook's own" {
   tab.click("Learn from Grandmother for 60")
   expect tab.texts(css(".bars b")) == ["+23", "−3", "0", "−1"]
   expect tab.is_visible("Grandmother → Min")
+
+  // The fare comes out of a purse of 497, and a fortune of 737.
+  expect tab.texts(css(".figures dd")) == ["4 of 30", "437", "677"]
 }
 
 test "retraining offers no descendant as a teacher" {
@@ -63,6 +66,7 @@ test "a former pupil can retrain their teacher" {
   tab.click("Learn from Min for 200")
   expect tab.texts(css(".bars b")) == ["+23", "−3", "+12", "+1"]
   expect tab.is_visible("Grandmother → Min → Dai")
+  expect tab.texts(css(".figures dd")) == ["5 of 30", "587", "827"]
 }
 
 test "a successor learns from whichever teacher is chosen" {

@@ -11,7 +11,9 @@ pub view TopBar(game: Game) {
         <dt>"Year"</dt><dd>"{min(game.year, last_year)}" <small>" of {last_year}"</small></dd>
       </div>
       <div><dt>"Purse"</dt><dd>{game.coins.with_commas()}</dd></div>
-      <div><dt>"Fortune"</dt><dd>{game.fortune().with_commas()}</dd></div>
+      <div tabindex="0" data-tip="Your score: all takings, less visits home and retraining">
+        <dt>"Fortune"</dt><dd>{game.fortune().with_commas()}</dd>
+      </div>
     </dl>
     if not game.is_over() {
       <div class="turn">
