@@ -1,6 +1,7 @@
 import widgets/toasts
 import widgets/tooltips
 import ./session
+import ./views/verdict { Verdict }
 import ./views/timeline { Timeline }
 import ./views/top_bar { TopBar }
 import ./views/town_panel { TownPanel }
@@ -23,8 +24,12 @@ view Main(game: Game) {
 
   <main>
     <Board game={game} shown={edit @shown}/>
-    <TownPanel game={game} town={session.selected}/>
+    if @shown == :tasting {
+      <Verdict game={game}/>
+      <CookTable game={game}/>
+    } else {
+      <TownPanel game={game} town={session.selected}/>
+    }
     <Timeline game={game}/>
-    if @shown == :tasting { <CookTable game={game}/> }
   </main>
 }

@@ -1,4 +1,4 @@
-.timeline { padding: 0.6rem 1rem 1.5rem; }
+.timeline { grid-column: 1; padding: 0.6rem 1rem 1.5rem; }
 header, .flavors { display: flex; flex-wrap: wrap; align-items: baseline; gap: 0 0.7rem; }
 header { justify-content: space-between; margin-bottom: 0.4rem; }
 h2 { font-size: 1.05rem; }
