@@ -12,7 +12,7 @@ import ./rules/game { Game }
 view Page() {
   <div class="game light">
     <TopBar game={session.current}/>
-    <Main game={session.current} key={session.current.is_over()}/>
+    <Main game={session.current} key="{session.games_started} {session.current.is_over()}"/>
     <tooltips.Tooltips/>
     <toasts.ToastList/>
   </div>

@@ -1,4 +1,5 @@
 import test_tabs { css, open_blank_tab, open_tab }
+import ./visits { open_after, three_branches, years }
 
 with test_tabs
 
@@ -23,4 +24,39 @@ test "a damaged save gives a fresh game" {
   tab.visit("/")
   tab.click("End the year")
   expect tab.texts(css(".figures dd")) == ["2 of 30", "300", "100"]
+}
+
+test "undo refunds this year's moves, and stops at the year's start" {
+  tab = open_after(three_branches + [:visit_home(:bell_hill)])
+  tab.click("Undo")
+  expect tab.texts(css(".figures dd")) == ["4 of 30", "497", "737"]
+  expect tab.is_disabled("Undo")
+}
+
+test "a hire can be undone while any picture shows the cook" {
+  tab = open_after([:hire(:plum_ford, 1, 0)])
+  tab.click("Plum Ford")
+  tab.click(each("Valley", "Family tree", "Tasting chart"))
+  expect tab.screen().contains("Dai")
+  tab.click("Undo")
+  expect not tab.screen().contains("Dai")
+}
+
+test "a new game needs a valid valley, and backing out keeps the old game" {
+  tab = open_after(three_branches)
+  tab.click("New game")
+  tab.type("Valley number", each("", "0", "10000", "soup"))
+  expect tab.is_disabled("Start")
+  tab.click("Keep this game")
+  expect tab.texts(css(".figures dd")) == ["4 of 30", "497", "737"]
+}
+
+test "a new game begins on the map of the chosen valley" {
+  tab = open_after(three_branches + years(each(0, 27)))
+  tab.click("Tasting chart")
+  tab.click("New game")
+  tab.type("Valley number", "7")
+  tab.click("Start")
+  expect tab.texts(css(".figures dd")) == ["1 of 30", "200", "0"]
+  expect tab.texts(css("#town-plum_ford .liking")) == ["likes it fiery"]
 }

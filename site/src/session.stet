@@ -4,16 +4,28 @@ import widgets/toasts
 import ./rules/diary { Diary }
 import ./rules/game { Game }
 import ./rules/moves { Move }
+import ./rules/valley { ValleyNumber }
 import ./rules/towns { Town, home }
 
 live saved = storage.slot("diary", Diary {}, from_text: text => diary.read(text))
 
 pub live current: Game = @saved.value.replay() catch _ { panic("a diary is checked as it's read") }
 
+pub live can_undo = @saved.value.can_undo()
+
+pub var games_started = 0
 pub var selected: Town = home
 
 pub fn select(town: Town) { @selected = town }
 
 pub fn play(move: Move) {
   @saved.change(it => it.add(move)) catch refusal { toasts.show(refusal.message(), kind: :warning) }
+}
+
+pub fn undo() { @saved.change(it => it.undo()) }
+
+pub fn start_over(valley: ValleyNumber) {
+  @saved.set(Diary { valley })
+  @selected = home
+  @games_started += 1
 }

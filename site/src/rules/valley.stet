@@ -4,7 +4,9 @@ import random
 import ./recipe { Hands, Ingredient, Measure, Recipe, mix, original }
 import ./towns { Town, home }
 
-pub type ValleyNumber = Int where 1 <= it <= 9999, "Choose a number from 1 to 9999."
+pub const valley_count = 9999
+
+pub type ValleyNumber = Int where 1 <= it <= valley_count, "Choose a number from 1 to 9999."
 
 pub data Applicant { name: Text, hands: Hands, years: Int }
 

@@ -16,7 +16,7 @@ h1 { display: flex; align-items: center; gap: 0.5rem; font-size: 1.7rem; }
 dt { color: var(--soft-ink); font-size: 0.68rem; letter-spacing: 0.08em; text-transform: uppercase; }
 dd { margin: 0; font: bold 1.4rem/1.1 var(--font-heading); white-space: nowrap; }
 dd small { font-size: 0.85rem; font-weight: normal; }
-.turn { display: flex; gap: 0.4rem; }
+.tools, .turn { display: flex; gap: 0.4rem; }
 .turn button { min-height: 2.6rem; }
 .due { min-width: 3.4em; padding: 0.1rem 0.4rem; border-radius: 1rem; background: #0003; }
 

@@ -1,11 +1,24 @@
+import icons { Icon }
+import ./new_game { NewGameDialog }
 import ../rules/game { Game, last_year }
 import ../rules/recipe { original }
 import ../session
 import ./dumpling { DumplingIcon }
 
 pub view TopBar(game: Game) {
+  var is_starting_over = false
+
   <header>
     <h1><DumplingIcon recipe={original} size={40}/>"A Handful of Flour"</h1>
+    <div class="tools">
+      <button
+        class={if game.is_over() { "primary" } else { "ghost" }}
+        aria-label="New game"
+        on.click={@is_starting_over = true}
+      >
+        <Icon name={icons.sprout}/><span class="wide-only">"New game"</span>
+      </button>
+    </div>
     <dl class="figures">
       <div>
         <dt>"Year"</dt><dd>"{min(game.year, last_year)}" <small>" of {last_year}"</small></dd>
@@ -17,6 +30,14 @@ pub view TopBar(game: Game) {
     </dl>
     if not game.is_over() {
       <div class="turn">
+        <button
+          aria-label="Undo"
+          data-tip="Undo a move from this year"
+          disabled={not session.can_undo}
+          on.click={session.undo()}
+        >
+          <Icon name={icons.undo_2}/>
+        </button>
         <button class="primary" aria-label="End the year" on.click={session.play(:end_year)}>
           "End the year"
           <span class="due">"+{game.takings().sum(line => line.coins).with_commas()}"</span>
@@ -24,4 +45,7 @@ pub view TopBar(game: Game) {
       </div>
     }
   </header>
+  if @is_starting_over {
+    <NewGameDialog current={game.valley.number} on.close={@is_starting_over = false}/>
+  }
 }
