@@ -60,3 +60,11 @@ test "a new game begins on the map of the chosen valley" {
   expect tab.texts(css(".figures dd")) == ["1 of 30", "200", "0"]
   expect tab.texts(css("#town-plum_ford .liking")) == ["likes it fiery"]
 }
+
+test "the rules can be read and put away" {
+  tab = open_tab("/")
+  tab.click("How to play")
+  expect tab.has_text(css("dialog"), "double in year 9, and again in year 23")
+  tab.click("Back to the stove")
+  expect tab.count(css("dialog")) == 0
+}

@@ -1,4 +1,5 @@
 import icons { Icon }
+import ./help { HelpDialog }
 import ./new_game { NewGameDialog }
 import ../rules/game { Game, last_year }
 import ../rules/recipe { original }
@@ -6,11 +7,15 @@ import ../session
 import ./dumpling { DumplingIcon }
 
 pub view TopBar(game: Game) {
+  var shows_help = false
   var is_starting_over = false
 
   <header>
     <h1><DumplingIcon recipe={original} size={40}/>"A Handful of Flour"</h1>
     <div class="tools">
+      <button class="ghost" aria-label="How to play" on.click={@shows_help = true}>
+        <Icon name={icons.book_open}/><span class="wide-only">"How to play"</span>
+      </button>
       <button
         class={if game.is_over() { "primary" } else { "ghost" }}
         aria-label="New game"
@@ -45,6 +50,7 @@ pub view TopBar(game: Game) {
       </div>
     }
   </header>
+  if @shows_help { <HelpDialog on.close={@shows_help = false}/> }
   if @is_starting_over {
     <NewGameDialog current={game.valley.number} on.close={@is_starting_over = false}/>
   }
