@@ -7,6 +7,8 @@ import ./rules/moves { Move }
 import ./rules/valley { ValleyNumber }
 import ./rules/towns { Town, home }
 
+pub type Errand = hire | visit_home | retrain
+
 live saved = storage.slot("diary", Diary {}, from_text: text => diary.read(text))
 
 pub live current: Game = @saved.value.replay() catch _ { panic("a diary is checked as it's read") }
@@ -16,7 +18,17 @@ pub live can_undo = @saved.value.can_undo()
 pub var games_started = 0
 pub var selected: Town = home
 
-pub fn select(town: Town) { @selected = town }
+// The errand whose dialog is open, for the selected town.
+pub var errand: Errand? = none
+
+pub fn select(town: Town) {
+  @selected = town
+
+  // On a phone, the panel is below the map.
+  Window.scroll_into_view("town-panel")
+}
+
+pub fn set_errand(next: Errand?) { @errand = next }
 
 pub fn play(move: Move) {
   @saved.change(it => it.add(move)) catch refusal { toasts.show(refusal.message(), kind: :warning) }
@@ -27,5 +39,6 @@ pub fn undo() { @saved.change(it => it.undo()) }
 pub fn start_over(valley: ValleyNumber) {
   @saved.set(Diary { valley })
   @selected = home
+  @errand = none
   @games_started += 1
 }

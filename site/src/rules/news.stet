@@ -10,14 +10,22 @@ pub fn news(game: Game) -> Text {
     return "Thirty years have passed, and every cook has come home for a tasting."
   }
 
+  if game.year == 1 { return welcome(game) }
   items = [milestone(game.year), shutters(game)].filter_map(item => item)
   if items.is_empty() { gossip(game) } else { items.join(" ") }
 }
 
+fn welcome(game: Game) -> Text {
+  if game.branch_count() > 1 {
+    return "One lesson a year is all that anyone has time for. End the year to collect the takings."
+  }
+
+  "Grandmother never wrote anything down. Pick a town next to Old Well, "
+    + "and she'll show a new cook how it's done, by the handful."
+}
+
 fn milestone(year: Int) -> Text? {
-  if year == 1 {
-    "Grandmother never wrote anything down. Pick a town next to Old Well, and she'll show a new cook how it's done, by the handful."
-  } else if year == Era.coaches.first_year {
+  if year == Era.coaches.first_year {
     "Coaches now run, so there are twice as many travelers."
   } else if year == grandmothers_last_year {
     "It's Grandmother's last year at the stove, and the last for a visit home."

@@ -1,22 +1,21 @@
 import ../rules/game { Game }
 import ../rules/moves { Move }
 import ../rules/towns { Town }
-import ./lesson_dialog { Errand, LessonDialog }
+import ../session { Errand }
+import ./lesson_dialog { LessonDialog }
 
 // The buttons for what can be done in a town. Looking is free, so they work with an empty purse.
 pub view Errands(game: Game, town: Town) {
-  var open: Errand? = none
-
   <div class="errands">
     for errand in Errand.all {
       move = example_move(game, town, errand) else continue
-      <button class.primary={errand == :hire} on.click={@open = errand}>
+      <button class.primary={errand == :hire} on.click={session.set_errand(errand)}>
         "{label(errand, game.is_shuttered(town))} · {game.price(move).with_commas()}"
       </button>
     }
   </div>
-  if @open is some(errand) {
-    <LessonDialog game={game} town={town} errand={errand} on.close={@open = none}/>
+  if session.errand is some(errand) {
+    <LessonDialog game={game} town={town} errand={errand} on.close={session.set_errand(none)}/>
   }
 }
 

@@ -7,11 +7,9 @@ import ../rules/game { Game }
 import ../rules/moves { Move }
 import ../rules/towns { Town }
 import ../rules/valley { applicants_per_town }
-import ../session
+import ../session { Errand }
 import ./dumpling { DumplingIcon }
 import ./offer { Offer }
-
-pub type Errand = hire | visit_home | retrain
 
 pub view LessonDialog(game: Game, town: Town, errand: Errand, on.close) {
   var teacher = first_free_teacher(game, town)

@@ -26,7 +26,7 @@ pub view TownPanel(game: Game, town: Town) {
       <section><RecipeBars recipe={none} taste={taste}/><BarsKey/></section>
       <p class="vacancy">{vacancy(game, town)}</p>
     }
-    <Errands game={game} town={town} key={town}/>
+    <Errands game={game} town={town}/>
   </aside>
 }
 

@@ -30,3 +30,19 @@ test "a town can be chosen from the keyboard" {
   tab.press_in(css("#town-reed_mill"), each("enter", "space"))
   expect tab.texts(css(".town[aria-pressed=true] .name")) == ["Reed Mill"]
 }
+
+test "a price tag goes straight to that town's applicants, and the news then says what's next" {
+  tab = open_tab("/")
+  tab.click(css("#town-tea_steps .tag"))
+  expect tab.is_visible("Who will cook in Tea Steps?")
+  tab.click("Hire Tao for 110")
+  expect tab.has_text(css(".news"), "End the year")
+}
+
+test "on a phone, choosing a town brings its buttons into view" {
+  tab = open_after(three_branches)
+  tab.resize(390, 800)
+  tab.click("Plum Ford")
+  box = tab.bounding_box("Visit home · 30")
+  expect box.y + box.height <= 800.0
+}
