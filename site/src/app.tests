@@ -1,4 +1,5 @@
 import test_tabs { css, open_blank_tab, open_tab }
+import ./rules/players { Player }
 import ./visits { open_after, three_branches, years }
 
 with test_tabs
@@ -67,4 +68,13 @@ test "the rules can be read and put away" {
   expect tab.has_text(css("dialog"), "double in year 9, and again in year 23")
   tab.click("Back to the stove")
   expect tab.count(css("dialog")) == 0
+}
+
+test "every picture fits a phone" {
+  tab = open_after(Player.hasty.play(45, year: 28).1)
+  tab.resize(360, 740)
+  for picture in ["Valley", "Family tree", "Tasting chart"] {
+    tab.click(picture)
+    expect not tab.overflows_horizontally(css("html"))
+  }
 }

@@ -51,6 +51,6 @@ pub view CookTable(game: Game) {
   )
 
   <section class="sheet">
-    <data_table.Table table={@cooks} label="Every cook" cards={false} style.max-height="28rem"/>
+    <data_table.Table table={@cooks} label="Every cook" style.max-height="28rem"/>
   </section>
 }

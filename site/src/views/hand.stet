@@ -20,7 +20,7 @@ fn oddest_measure(hands: Hands) -> Ingredient {
 pub fn quirk(hands: Hands) -> Text {
   ingredient = oddest_measure(hands)
   excess = hands.measure(ingredient) - 100
-  if excess == 0 { return "The hands that all others are measured by" }
+  if excess == 0 { return "The original handful" }
   direction = if excess > 0 { "more" } else { "less" }
   "{feature(ingredient, excess > 0)}: {excess.abs()}% {direction} {ingredient.name}"
 }

@@ -1,6 +1,7 @@
 .lesson { width: min(54rem, 100vw - 1rem); max-width: none; background: var(--paper); color: var(--ink); }
 .lesson.single { width: min(26rem, 100vw - 1rem); }
 h2 { font-size: 1.5rem; outline: none; }
+h2 + .note { margin: 0.2rem 0 0.8rem; }
 .offers { display: grid; grid-template-columns: repeat(auto-fill, minmax(14.5rem, 1fr)); gap: 0.75rem; }
 .teachers { display: flex; flex-wrap: wrap; align-items: center; gap: 0.5rem; }
 .teachers button { background: var(--sheet); }

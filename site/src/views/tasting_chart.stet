@@ -42,7 +42,7 @@ fn seating(family: Family) -> List<Seat> {
 
 // A cook who has earned next to nothing is still drawn large enough to see.
 fn scale_for(earned: Int, best: Int) -> F64 {
-  max(0.3, 1.1 * (F64(earned) / F64(max(1, best))).sqrt())
+  max(0.35, 1.1 * (F64(earned) / F64(max(1, best))).sqrt())
 }
 
 pub view TastingChart(game: Game) {
@@ -94,7 +94,7 @@ view Steamer(step: Int) {
   <circle class="rim" r="328"/>
   <circle class="cloth" r="268"/>
   <circle class="plate" r={plate_radius}/>
-  for ring in 1..=ring_count {
+  for ring in 0..=ring_count {
     radius = plate_radius + (outer_radius - plate_radius) * F64(ring) / F64(ring_count)
     <circle class="ring" r={radius}/>
     <text class="ring-label" y={4.0 - radius}>"{ring * step}"</text>

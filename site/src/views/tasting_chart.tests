@@ -6,7 +6,7 @@ with test_tabs
 test "each dumpling is placed by its drift and sized by its takings" {
   tab = open_after(three_branches)
   tab.click("Tasting chart")
-  expect tab.texts(css(".ring-label")) == ["10", "20", "30", "40"]
+  expect tab.texts(css(".ring-label")) == ["0", "10", "20", "30", "40"]
   expect tab.texts(css(".place-card text")) == ["Dai", "313", "Min", "88"]
   expect tab.attribute(css("#taste-0"), "transform") == "translate(0 0) scale(1.10)"
 
