@@ -1,5 +1,8 @@
-import test_tabs { css, open_blank_tab, open_tab }
+import test_tabs { BrowserTab, css, open_blank_tab, open_tab }
+import ./rules/family { Family }
+import ./rules/moves { Move }
 import ./rules/players { Player }
+import ./rules/towns { Town }
 import ./visits { open_after, three_branches, years }
 
 with test_tabs
@@ -77,4 +80,45 @@ test "every picture fits a phone" {
     tab.click(picture)
     expect not tab.overflows_horizontally(css("html"))
   }
+}
+
+test "a whole game that's played by clicking ends as the rules say" {
+  set_time_limit(120s)
+  (expected, moves) = Player.shrewd.play(45)
+  tab = open_tab("/")
+  for move in moves { make_move(tab, move, expected.family) }
+  expect tab.texts(css(".total dd")) == [expected.fortune().with_commas()]
+  expect tab.count(css(".place-card")) == expected.family.cooks.size - 1
+}
+
+fn make_move(tab: BrowserTab, move: Move, family: Family) {
+  match move {
+    :end_year => tab.click("End the year")
+    :hire(town, applicant, teacher) => {
+      open_errand(tab, town, "first")
+      tab.click("Taught by {family.name(teacher)}")
+      tab.click(css(".offer:nth-child({applicant + 1}) button"))
+    }
+    :visit_home(town) => {
+      open_errand(tab, town, "first")
+      tab.click(css(".offer button"))
+    }
+    :retrain(town, teacher) => {
+      open_errand(tab, town, "last")
+      tab.click("Learn from {family.name(teacher)} for 200")
+    }
+  }
+}
+
+fn open_errand(tab: BrowserTab, town: Town, which: Str) {
+  tab.press_in(css("#town-{town.name}"), "enter")
+  tab.click(css(".errands button:{which}-child"))
+}
+
+test "random clicking breaks nothing" {
+  set_time_limit(120s)
+  tab = open_after(three_branches + years(each(0, 11, 26)))
+  tab.run_random_steps(80)
+  tab.reload()
+  expect tab.is_visible("A Handful of Flour")
 }

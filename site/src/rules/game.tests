@@ -1,3 +1,5 @@
+import random
+import ./players
 import ./towns { home }
 
 fn Game.wait_until(edit self, year: Int) {
@@ -101,4 +103,38 @@ test "nothing can be done after thirty years" (move: Move) {
   var game = Game(1)
   game.wait_until(31)
   expect game.refusal(move) == :game_over
+}
+
+// The diners' rules as README.md gives them, written apart from the code that's being checked.
+fn model_takings(game: Game, line: Takings) -> Int {
+  served = amounts(line.served)
+  var coins =
+    game.valley.households(line.town).sum(taste => max(0, 20 - gap(amounts(taste), served) / 3))
+  travelers = if line.year >= 23 { 4 } else if line.year >= 9 { 2 } else { 1 }
+  for other in game.ledger {
+    is_neighbor =
+      towns.roads.has((other.town, line.town)) or towns.roads.has((line.town, other.town))
+    if other.year != line.year - 1 or not is_neighbor { continue }
+    (here, there) = (amounts(game.valley.taste(line.town)), amounts(game.valley.taste(other.town)))
+    taste = List.filled_by(4, i => (here[i] + there[i]) / 2)
+    coins += travelers
+      * max(0, 23 - gap(taste, served) / 3 - gap(amounts(other.served), served) / 7)
+  }
+
+  coins
+}
+
+fn amounts(of: Recipe) -> List<Int> { [of.flour, of.pork, of.ginger, of.chili] }
+fn gap(a: [Int], b: [Int]) -> Int { [0, 1, 2, 3].sum(i => (a[i] - b[i]).abs()) }
+
+test "the ledger of a random game matches a plain model" {
+  set_time_limit(120s)
+  number = each(1..=12)
+  var game = Game(number), rng = random.new(number)
+  while not game.is_over() {
+    lesson = if rng.chance(0.55) { rng.choice(players.allowed_lessons(game)) } else { none }
+    game.play(lesson else Move.end_year)
+  }
+
+  for line in game.ledger { expect line.coins == model_takings(game, line) }
 }
