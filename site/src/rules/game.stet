@@ -157,6 +157,11 @@ pub fn Game.play(edit self, move: Move) {
   claim if fails { identical(self, old self) }
   claim if succeeds { @spent == old @spent + old @price(move) }
 
+  // However badly things go, a player can end the year, and is no poorer for it.
+  claim if move == :end_year and not old @is_over() {
+    succeeds and @year == old @year + 1 and @coins >= old @coins
+  }
+
   // Nobody leaves the family, and nobody's hands change.
   claim @family.cooks.size >= old @family.cooks.size
   claim every id, before in old @family.cooks { @family.cooks[id].person == before.person }
@@ -226,6 +231,7 @@ fn Game.give_lesson(edit self, town: Town, teacher: CookId) {
 // What each open branch will take if the year ends now.
 pub fn Game.takings(self) -> List<Takings> {
   claim every line in result { line.coins >= 0 }
+  claim every line in result { line.served == @family.cooks[line.cook].recipe() }
 
   var lines = List<Takings>()
   for town in Town.all {
