@@ -5,8 +5,6 @@
 :root {
   --font-heading: "Iowan Old Style", "Palatino Linotype", Palatino, Georgia, "Liberation Serif", serif;
   --radius: 10px;
-  --secondary: #efe2c4;
-  --input: #857359;
   --ink: #43301f;
   --soft-ink: #715c47;
   --paper: #f7efdd;

@@ -107,7 +107,11 @@ view TownMarker(game: Game, town: Town) {
       if status is some(words) {
         width = 18 + 7 * words.size
         // The click goes on to the town, which selects it.
-        <g class="tag" on.click={if game.can_hire(town) { session.set_errand(:hire) }}>
+        <g
+          class="tag"
+          role="presentation"
+          on.click={if game.can_hire(town) { session.set_errand(:hire) }}
+        >
           <rect x={-width / 2} y="-53" width={width} height="21" rx="10"/>
           <text y="-38">{words}</text>
         </g>
