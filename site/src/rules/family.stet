@@ -48,10 +48,12 @@ pub fn Family.new() -> Family {
 
 pub fn Family.name(self, id: CookId) -> Text { @cooks[id].person.name }
 
-// A second Mei is known as Mei 2.
+const numerals: List<Text> = ["", " II", " III", " IV", " V", " VI"]
+
+// A second Mei is known as Mei II.
 pub fn Family.unused_name(self, name: Str) -> Text {
   namesakes = @cooks.count(cook => cook.person.name.cut(' ').0 == name)
-  if namesakes == 0 { name } else { "{name} {namesakes + 1}" }
+  if numerals.get(namesakes) is some(numeral) { name + numeral } else { "{name} {namesakes + 1}" }
 }
 
 // The cook, their teacher, their teacher's teacher, and so on back to Grandmother.

@@ -31,5 +31,5 @@ test "a cook descends from just those in their line" {
 
 test "namesakes are numbered" {
   expect sample().unused_name("Me") == "Me"
-  expect sample().unused_name("Mei") == "Mei 5"
+  expect sample().unused_name("Mei") == "Mei V"
 }

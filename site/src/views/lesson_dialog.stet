@@ -10,6 +10,7 @@ import ../rules/valley { applicants_per_town }
 import ../session { Errand }
 import ./dumpling { DumplingIcon }
 import ./offer { Offer }
+import ./words { tenure }
 
 pub view LessonDialog(game: Game, town: Town, errand: Errand, on.close) {
   var teacher = first_free_teacher(game, town)

@@ -44,6 +44,7 @@ test "a visit home takes out the teacher's drift, and leaves the cook's own" {
   tab = open_after(three_branches)
   tab.click("Bell Hill")
   tab.click("Visit home · 60")
+  expect tab.has_text(css(".terms"), "Min stays through year 14.")
   expect tab.texts(css(".forecast > *")) == ["+17 a year", "+24 from locals, −7 from travelers"]
   tab.click("Learn from Grandmother for 60")
   expect tab.texts(css(".bars b")) == ["+23", "−3", "0", "−1"]
@@ -89,4 +90,21 @@ test "an offer follows a move that's made in another tab" {
 
   first.click("Hire Dai for 132")
   expect second.texts(css(".refusal"))[0] == "That branch already has a cook."
+}
+
+test "the best teacher for a retraining comes first" {
+  tab = open_after(three_branches + [:hire(:tea_steps, 0, 0), :end_year])
+  tab.click("Tea Steps")
+  tab.click("Retrain · 200")
+  gains = tab.texts(css(".forecast strong"))
+    .filter_map(text => text.cut(' ').0.replace("−", "-").to_int())
+  expect gains.size == 2 and gains[0] > gains[1]
+}
+
+test "hiring starts with a teacher who is free" {
+  tab = open_after([:hire(:tea_steps, 2, 0), :end_year, :visit_home(:tea_steps)])
+  tab.click("Reed Mill")
+  tab.click("Open a branch · 264")
+  expect tab.texts(css(".teachers small")) == ["busy", "Tea Steps"]
+  expect tab.attribute("Taught by Tao", "aria-pressed") == "true"
 }

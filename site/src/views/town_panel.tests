@@ -34,3 +34,12 @@ test "a town with no cook says why" {
   tab.click("Heron Port")
   expect tab.has_text(css(".vacancy"), "Open a branch in a neighboring town first.")
 }
+
+test "a traveler complains of a neighbor's new recipe only in the year after trying it" {
+  tab = open_after(three_branches + [:visit_home(:bell_hill)])
+  tab.click("Plum Ford")
+  expect tab.count(css(".parties .loss")) == 0
+  tab.click("End the year")
+  expect tab.texts(css(".parties .loss")) == ["It was different in Bell Hill."]
+  expect tab.texts(css(".parties span")) == ["20", "12"]
+}
