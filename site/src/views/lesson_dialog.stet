@@ -32,6 +32,11 @@ pub view LessonDialog(game: Game, town: Town, errand: Errand, on.close) {
     </p>
     if errand == :hire {
       <TeacherChoice game={game} town={town} chosen={edit @teacher}/>
+    } else if game.working_cook(town) is some(id) {
+      pupil = game.family.cooks[id].person
+      <p class="terms">
+        "{pupil.name} stays {tenure(pupil)}. The price comes out of your fortune too."
+      </p>
     }
     <div class="offers">
       for i, move in offers(game, town, errand, @teacher) key i {

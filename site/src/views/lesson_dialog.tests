@@ -102,9 +102,9 @@ test "the best teacher for a retraining comes first" {
 }
 
 test "hiring starts with a teacher who is free" {
-  tab = open_after([:hire(:tea_steps, 2, 0), :end_year, :visit_home(:tea_steps)])
+  tab = open_after([:hire(:tea_steps, 2, 0), :end_year, :end_year, :hire(:plum_ford, 0, 0)])
   tab.click("Reed Mill")
-  tab.click("Open a branch · 264")
+  tab.click("Open a branch · 396")
   expect tab.texts(css(".teachers small")) == ["busy", "Tea Steps"]
   expect tab.attribute("Taught by Tao", "aria-pressed") == "true"
 }
