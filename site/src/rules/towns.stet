@@ -38,5 +38,7 @@ pub const roads: List<(Town, Town)> = [
 ]
 
 pub fn Town.neighbors(self) -> List<Town> {
+  claim not result.has(self)
+
   Town.all.filter(other => roads.has((self, other)) or roads.has((other, self)))
 }
