@@ -66,6 +66,9 @@ Prices, retirements, the reasons for refusing a move, forecasts, the fortune, th
 undo and all that's drawn. Random games are compared with a plain model of the diners. Page tests
 read figures and drawings back against answers worked out by hand, and one plays a whole game.
 
+The claims also share a few helpers with the code, which are only tested: finding who is at a
+stove, looking up an ingredient, and the exact distance between two recipes.
+
 ## The code
 
 site/src/rules has the rules, with no vars or views. Begin at family.stet, diner.stet and game.stet.
