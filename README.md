@@ -36,9 +36,10 @@ nobody has taught them anything new. The rest was decided as follows.
   to give or take one lesson a year.
 - **A household** buys 20 plates a year, less one for every 3 points from its taste, and never
   fewer than none. A plate earns a coin.
-- **A traveler's** taste is halfway between the towns at the ends of their road. They buy 3 plates
-  more than a household would, less one for every 7 points from last year's dumpling at the other
-  end. One goes each way along a road, then two from year 9, and four from year 23.
+- **A traveler's** taste is halfway between the towns at the ends of their road, rounded down. They
+  buy 23 plates, less one for every 3 points from that taste and one for every 7 points from last
+  year's dumpling at the other end, and never fewer than none. One goes each way along a road, then
+  two from year 9, and four from year 23.
 - **The fortune** is all takings, less visits and retraining.
 - **A valley's number** fixes its tastes and applicants. Undo goes back to the start of the year.
 

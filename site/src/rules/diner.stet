@@ -19,6 +19,10 @@ pub data Diner {
 // How many plates of this recipe the diner orders in a year.
 pub fn Diner.plates(self, served: Recipe) -> Int {
   claim 0 <= result <= most_for_taste + most_for_memory
+  claim if @memory is none { result == max(0, 20 - distance(@taste, served) / 3) }
+  claim if @memory is some(memory) {
+    result == max(0, 23 - distance(@taste, served) / 3 - distance(memory, served) / 7)
+  }
 
   liking = most_for_taste - distance(@taste, served) / points_per_plate
   max(0, liking + (@memory.map(memory => recognition(memory, served)) else 0))

@@ -14,3 +14,12 @@ test "a traveler rewards the dumpling that they remember, and punishes a differe
   expect Diner { taste: fiery, memory: Recipe { chili: 112 } }.plates(fiery) == 19
   expect Diner { taste: fiery, memory: Recipe { flour: 300 } }.plates(fiery) == 0
 }
+
+test "a fond memory doesn't sell a dumpling that's far from the traveler's taste" {
+  plates = [200, 206, 209, 300].map(chili => {
+    served = Recipe { chili }
+    Diner { taste: fiery, memory: served }.plates(served)
+  })
+
+  expect plates == [3, 1, 0, 0]
+}

@@ -1,6 +1,6 @@
 // A year's trade at one branch, which is what its diners order. A plate earns one coin.
 import ./diner { Diner }
-import ./recipe { Recipe, mix }
+import ./recipe { Ingredient, Recipe, mix }
 import ./towns { Town }
 import ./valley { Valley }
 
@@ -15,6 +15,8 @@ pub table Era | first_year: Int | travelers: Int {
 }
 
 pub fn era_of(year: Int) -> Era {
+  claim result.travelers == if year >= 23 { 4 } else if year >= 9 { 2 } else { 1 }
+
   Era.all.last_where(era => era.first_year <= year) else :footpaths
 }
 
@@ -36,6 +38,17 @@ pub fn trade(valley: Valley, year: Int, town: Town, served: Recipe, remembered: 
     party.from != town and remembered.get(party.from) == party.memory
   }
 
+  // One party comes from each neighbor that served something, and none from anywhere else.
+  claim result.parties.map(party => party.from)
+    == town.neighbors().filter(from => remembered.has(from))
+  claim every party in result.parties {
+    party.plates == party_order(valley, year, party.from, party.memory, town, served)
+  }
+
+  // Every plate earns a coin, and nothing else does.
+  claim result.from_locals() == result.households.sum()
+  claim result.from_travelers() == result.parties.sum(party => party.plates)
+  claim result.coins() == result.from_locals() + result.from_travelers()
   claim result.coins() >= 0
 
   var parties = List<Party>()
@@ -55,5 +68,24 @@ pub fn trade(valley: Valley, year: Int, town: Town, served: Recipe, remembered: 
   }
 }
 
+// What one road's travelers order of `served` in `town`, having eaten `memory` in `from`.
+pub spec fn party_order(
+  valley: Valley,
+  year: Int,
+  from: Town,
+  memory: Recipe,
+  town: Town,
+  served: Recipe,
+) -> Int {
+  taste = halfway(valley.taste(from), valley.taste(town))
+  era_of(year).travelers * Diner { taste, memory }.plates(served)
+}
+
 // Those who live on a road have picked up the tastes of both its ends.
-fn halfway(a: Recipe, b: Recipe) -> Recipe { mix(it => (a.amount(it) + b.amount(it)) / 2) }
+fn halfway(a: Recipe, b: Recipe) -> Recipe {
+  claim every it: Ingredient {
+    0 <= a.amount(it) + b.amount(it) - 2 * result.amount(it) <= 1
+  }
+
+  mix(it => (a.amount(it) + b.amount(it)) / 2)
+}

@@ -34,6 +34,8 @@ pub data Hands {
 pub const original = Recipe {}
 
 pub fn Recipe.amount(self, ingredient: Ingredient) -> Amount {
+  claim result == [@flour, @pork, @ginger, @chili][Int(ingredient)]
+
   match ingredient {
     :flour => @flour
     :pork => @pork
@@ -43,6 +45,8 @@ pub fn Recipe.amount(self, ingredient: Ingredient) -> Amount {
 }
 
 pub fn Hands.measure(self, ingredient: Ingredient) -> Measure {
+  claim result == [@flour, @pork, @ginger, @chili][Int(ingredient)]
+
   match ingredient {
     :flour => @flour
     :pork => @pork
@@ -88,6 +92,8 @@ pub fn Hands.reproduce(self, shown: Recipe) -> Recipe {
 pub fn distance(a: Recipe, b: Recipe) -> Int {
   claim result >= 0
   claim (result == 0) == (a == b)
+  claim result
+    == Ingredient.all.sum(it => max(a.amount(it), b.amount(it)) - min(a.amount(it), b.amount(it)))
 
   (a.flour - b.flour).abs()
     + (a.pork - b.pork).abs()

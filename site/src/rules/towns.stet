@@ -37,8 +37,14 @@ pub const roads: List<(Town, Town)> = [
   (:salt_marsh, :heron_port),
 ]
 
+pub spec fn Town.is_next_to(self, other: Town) -> Bool {
+  any road in roads { road == (self, other) or road == (other, self) }
+}
+
 pub fn Town.neighbors(self) -> List<Town> {
   claim not result.has(self)
+  claim every other: Town { result.has(other) == @is_next_to(other) }
+  claim result.all_distinct(town => town)
 
   Town.all.filter(other => roads.has((self, other)) or roads.has((other, self)))
 }
