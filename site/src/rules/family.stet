@@ -65,6 +65,7 @@ pub fn Family.line(self, id: CookId) -> List<CookId> {
   claim result[0] == id and result[result.size - 1] == grandmother
   claim every member in result { member < @cooks.size }
   claim every at in 1..result.size { @cooks[result[at - 1]].teacher == result[at] }
+  claim every elder, _ in @cooks { result.has(elder) == @descends_from(id, elder) }
 
   teacher = @cooks[id].teacher else return [id]
   [id] + @line(teacher)

@@ -6,6 +6,8 @@ import ./recipe { Recipe }
 import ./towns { Town }
 import ./valley { Valley, ValleyNumber }
 
+part rulebook
+
 pub const last_year = 30
 pub const starting_coins = 200
 
@@ -27,6 +29,13 @@ pub type Game {
   claim 1 <= @year <= last_year + 1
   claim @coins >= 0
   claim @coins == starting_coins + @ledger.sum(line => line.coins) - @spent
+  // A cook who has a successor has retired, so no stove has two cooks and nobody is dismissed.
+  claim every later, successor in @family.cooks {
+    every earlier in 0..later {
+      @family.cooks[earlier].person.town != successor.person.town
+        or @family.cooks[earlier].person.last_year < min(@year, last_year)
+    }
+  }
 
 pub fn Game.new(number: ValleyNumber) -> Game { Game { valley: Valley(number) } }
 
@@ -39,11 +48,21 @@ pub fn Game.is_over(self) -> Bool { @year > last_year }
 
 // The cook who was hired last in a town. They may have retired since, but can still teach.
 pub fn Game.latest_cook(self, town: Town) -> CookId? {
+  claim if result is some(id) { @is_latest_in(id, town) }
+  claim every id, _ in @family.cooks {
+    if @is_latest_in(id, town) { result == id }
+  }
+
   @family.cooks.find_last_where(cook => cook.person.town == town)
 }
 
 // The cook at a town's stove, which is none if it has no branch or the branch is shuttered.
 pub fn Game.working_cook(self, town: Town) -> CookId? {
+  claim if result is some(id) { @cooks_in(id, town) }
+  claim every id, _ in @family.cooks {
+    if @cooks_in(id, town) { result == id }
+  }
+
   id = try @latest_cook(town)
   if min(@year, last_year) <= @family.cooks[id].person.last_year { id } else { none }
 }
@@ -77,6 +96,8 @@ pub fn Game.trade(self, town: Town, served: Recipe) -> Trade {
 
 // A new cook learns from the branch's last one, or from one who is a road away.
 pub fn Game.local_teachers(self, town: Town) -> List<CookId> {
+  claim every id: CookId { result.has(id) == @can_teach_in(id, town) }
+
   ([town] + town.neighbors()).filter_map(near => @latest_cook(near))
 }
 
@@ -97,6 +118,8 @@ pub fn Game.price(self, move: Move) -> Int {
 
 // Why a move can't be made, or none if it can.
 pub fn Game.refusal(self, move: Move) -> Refusal? {
+  claim (result is none) == @allows(move)
+
   if @is_over() { return :game_over }
   objection = match move {
     :hire(town, _, teacher) => @hiring_refusal(town, teacher)
@@ -129,6 +152,8 @@ pub fn Game.retrainings(self, town: Town) -> List<Move> {
 
 // Anyone at a stove will travel to retrain another cook, apart from Grandmother.
 pub fn Game.traveling_teachers(self) -> List<CookId> {
+  claim every id: CookId { result.has(id) == (id != grandmother and @is_working(id)) }
+
   Town.all.filter_map(town => @working_cook(town)).filter(id => id != grandmother)
 }
 
@@ -205,6 +230,8 @@ spec fn Game.pupil_of(self, move: Move) -> CookId? {
 }
 
 fn Game.hire(edit self, town: Town, applicant: moves.ApplicantNumber, teacher: CookId) {
+  proved require @hiring_refusal(town, teacher) is none
+
   @busy += [teacher, @family.cooks.size]
   @family.hire(@applicants(town)[applicant], teacher)
 }

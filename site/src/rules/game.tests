@@ -88,6 +88,20 @@ test "a branch earns nothing once its cook retires, until they've taught a succe
   expect game.working_cook(:plum_ford) == 4
 }
 
+test "a cook who has retired retrains nobody, though they can still teach a new cook next door" {
+  var game = small_chain()
+  game.wait_until(game.family.cooks[1].person.last_year)
+  expect game.refusal(:retrain(:tea_steps, 1)) is none
+  game.play(:end_year)
+  expect game.working_cook(:tea_steps) == 3
+  expect game.refusal(:retrain(:tea_steps, 1)) == :out_of_reach
+  expect game.refusal(:hire(:three_bridges, 0, 1)) is none
+
+  // That ends when they have a successor.
+  game.play(:hire(:plum_ford, 0, grandmother))
+  expect game.refusal(:hire(:three_bridges, 0, 1)) == :out_of_reach
+}
+
 test "Grandmother cooks and takes visitors for twenty years" {
   var game = small_chain()
   game.wait_until(19)

@@ -1,0 +1,49 @@
+// The rules as README.md gives them, for the claims in game.stet. Nothing here runs. It's written
+// apart from the code that it checks, so that one slip can't change both.
+part of game
+
+// Whether there's such a cook, and they haven't retired. A game that's over stays as it ended.
+spec fn Game.is_working(self, id: Int) -> Bool {
+  0 <= id < @family.cooks.size and min(@year, 30) <= @family.cooks[id].person.last_year
+}
+
+spec fn Game.cooks_in(self, id: Int, town: Town) -> Bool {
+  @is_working(id) and @family.cooks[id].person.town == town
+}
+
+spec fn Game.is_latest_in(self, id: Int, town: Town) -> Bool {
+  0 <= id < @family.cooks.size
+    and @family.cooks[id].person.town == town
+    and every later in id + 1..@family.cooks.size { @family.cooks[later].person.town != town }
+}
+
+// Whether this cook is near enough to teach a town's new one.
+spec fn Game.can_teach_in(self, id: Int, town: Town) -> Bool {
+  cook = @family.cooks.get(id) else return false
+  branch = cook.person.town
+  @is_latest_in(id, branch) and (branch == town or town.is_next_to(branch))
+}
+
+// Whether a town has a cook who can take a lesson from this teacher now.
+spec fn Game.can_learn_from(self, town: Town, teacher: CookId) -> Bool {
+  require teacher < @family.cooks.size
+
+  any pupil in 1..@family.cooks.size {
+    @cooks_in(pupil, town) and not @busy.has(pupil) and not @family.descends_from(teacher, pupil)
+  }
+}
+
+spec fn Game.allows(self, move: Move) -> Bool {
+  @year <= 30 and @price(move) <= @coins and match move {
+    :hire(town, _, teacher) => @can_teach_in(teacher, town)
+      and not @busy.has(teacher)
+      and every id, _ in @family.cooks { not @cooks_in(id, town) }
+    :visit_home(town) =>
+      @year <= 20 and not @busy.has(grandmother) and @can_learn_from(town, grandmother)
+    :retrain(town, teacher) => teacher != grandmother
+      and @is_working(teacher)
+      and not @busy.has(teacher)
+      and @can_learn_from(town, teacher)
+    :end_year => true
+  }
+}
