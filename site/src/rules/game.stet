@@ -29,6 +29,7 @@ pub type Game {
   claim 1 <= @year <= last_year + 1
   claim @coins >= 0
   claim @coins == starting_coins + @ledger.sum(line => line.coins) - @spent
+  claim every id in @busy { id < @family.cooks.size }
   // A cook who has a successor has retired, so no stove has two cooks and nobody is dismissed.
   claim every later, successor in @family.cooks {
     every earlier in 0..later {
@@ -207,6 +208,20 @@ pub fn Game.play(edit self, move: Move) {
     }
   }
 
+  // Nobody is at two lessons in a year: a lesson needs both its people free, and leaves them busy
+  // until the year ends. It takes nobody else's time.
+  claim every id: CookId {
+    if succeeds and old @attends(id, move) { not old @busy.has(id) }
+  }
+
+  claim every id: CookId {
+    if succeeds {
+      @busy.has(id) == (move != :end_year and (old @busy.has(id) or old @attends(id, move)))
+    }
+  }
+
+  claim if move != :end_year { @year == old @year }
+
   if @refusal(move) is some(refusal) { fail refusal }
   price = @price(move)
   @coins -= price
@@ -221,19 +236,12 @@ pub fn Game.play(edit self, move: Move) {
   }
 }
 
-// The cook who is already in the family, and whom this move would teach again.
-spec fn Game.pupil_of(self, move: Move) -> CookId? {
-  match move {
-    :visit_home(town) | :retrain(town, _) => @working_cook(town)
-    else => none
-  }
-}
-
 fn Game.hire(edit self, town: Town, applicant: moves.ApplicantNumber, teacher: CookId) {
   proved require @hiring_refusal(town, teacher) is none
 
-  @busy += [teacher, @family.cooks.size]
+  pupil = @family.cooks.size
   @family.hire(@applicants(town)[applicant], teacher)
+  @busy += [teacher, pupil]
 }
 
 // Those who want a town's stove this year, as they'd be entered in the family.

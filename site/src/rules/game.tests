@@ -40,6 +40,24 @@ test "a cook has time for one lesson a year, as teacher or as pupil" {
   expect game.refusal(:hire(:reed_mill, 0, each(0, 1))) is none
 }
 
+test "a visit or a retraining takes up the year of both its teacher and its pupil" {
+  var game = small_chain()
+  teacher = each(grandmother, 3)
+  (lesson, another) = if teacher == grandmother {
+    (Move.visit_home(:bell_hill), Move.visit_home(:plum_ford))
+  } else {
+    (Move.retrain(:bell_hill, teacher), Move.retrain(:plum_ford, teacher))
+  }
+
+  game.play(lesson)
+  expect game.refusal(another) == :busy(game.family.name(teacher))
+  expect game.refusal(:hire(:reed_mill, 0, teacher)) == :busy(game.family.name(teacher))
+  expect game.refusal(:hire(:lantern_city, 0, 2)) == :busy(game.family.name(2))
+  expect game.refusal(:retrain(:bell_hill, 1)) == :busy(game.family.name(2))
+  game.play(:end_year)
+  expect game.refusal(another) is none
+}
+
 test "each bad move is refused for its own reason" {
   game = small_chain()
   expect game.refusal(:hire(:three_bridges, 0, grandmother)) == :out_of_reach

@@ -47,3 +47,21 @@ spec fn Game.allows(self, move: Move) -> Bool {
     :end_year => true
   }
 }
+
+// The cook who is already in the family, and whom this move would teach again.
+spec fn Game.pupil_of(self, move: Move) -> CookId? {
+  match move {
+    :visit_home(town) | :retrain(town, _) => @working_cook(town)
+    else => none
+  }
+}
+
+// Whether a cook would give or take this move's lesson. A new cook gets the next id.
+spec fn Game.attends(self, id: CookId, move: Move) -> Bool {
+  match move {
+    :hire(_, _, teacher) => id == teacher or id == @family.cooks.size
+    :visit_home(town) => id == grandmother or @cooks_in(id, town)
+    :retrain(town, teacher) => id == teacher or @cooks_in(id, town)
+    :end_year => false
+  }
+}
