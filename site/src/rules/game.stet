@@ -37,6 +37,19 @@ pub type Game {
         or @family.cooks[earlier].person.last_year < min(@year, last_year)
     }
   }
+  // Each line of the ledger is for a year that has ended, and names who was at that stove then.
+  claim every line in @ledger {
+    1 <= line.year < @year
+      and line.cook < @family.cooks.size
+      and @family.cooks[line.cook].person.town == line.town
+      and @family.cooks[line.cook].person.last_year >= line.year
+  }
+  claim @ledger.all_distinct(line => (line.year, line.town))
+  // Travelers' memories and the tasting chart both rest on the past staying as it was.
+  claim every pub method {
+    @ledger.size >= old @ledger.size and @ledger[..old @ledger.size] == old @ledger
+  }
+  claim every pub method { identical(@valley, old @valley) }
 
 pub fn Game.new(number: ValleyNumber) -> Game { Game { valley: Valley(number) } }
 
@@ -76,8 +89,14 @@ pub fn Game.is_shuttered(self, town: Town) -> Bool {
 pub fn Game.branch_count(self) -> Size { Town.all.count(town => @latest_cook(town) is not none) }
 
 pub fn Game.menus(self) -> Menus {
+  claim every town: Town { result.get(town) == @menu_in(town) }
+
   var menus: Menus = Map()
-  for town in Town.all {
+  for at, town in Town.all {
+    invariant every other: Town {
+      menus.get(other) == if Int(other) < at { @menu_in(other) } else { none }
+    }
+
     if @working_cook(town) is some(id) { menus[town] = @family.cooks[id].recipe() }
   }
 
@@ -220,7 +239,9 @@ pub fn Game.play(edit self, move: Move) {
     }
   }
 
-  claim if move != :end_year { @year == old @year }
+  // Only the year's end moves time on or writes in the ledger, and it writes that year's takings.
+  claim if move != :end_year { @year == old @year and @ledger == old @ledger }
+  claim if move == :end_year and succeeds { @ledger == old @ledger + old @takings() }
 
   if @refusal(move) is some(refusal) { fail refusal }
   price = @price(move)
@@ -265,6 +286,16 @@ fn Game.give_lesson(edit self, town: Town, teacher: CookId) {
 
 // What each open branch will take if the year ends now.
 pub fn Game.takings(self) -> List<Takings> {
+  // Everyone who is at a stove has one line, and nobody else has any.
+  claim every line in result { line.year == @year and @cooks_in(line.cook, line.town) }
+  claim every id, _ in @family.cooks {
+    if @is_working(id) {
+      any line in result { line.cook == id }
+    }
+  }
+
+  claim result.all_distinct(line => line.town)
+
   claim every line in result { line.coins >= 0 }
   claim every line in result { line.served == @family.cooks[line.cook].recipe() }
 

@@ -65,3 +65,7 @@ spec fn Game.attends(self, id: CookId, move: Move) -> Bool {
     :end_year => false
   }
 }
+
+spec fn Game.menu_in(self, town: Town) -> Recipe? {
+  @working_cook(town).map(id => @family.cooks[id].recipe())
+}
