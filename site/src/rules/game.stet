@@ -7,6 +7,7 @@ import ./towns { Town }
 import ./valley { Valley, ValleyNumber }
 
 part rulebook
+part proofs/game
 
 pub const last_year = 30
 pub const starting_coins = 200
@@ -105,12 +106,23 @@ pub fn Game.menus(self) -> Menus {
 
 // What travelers remember, which is what was served the year before.
 pub fn Game.remembered(self) -> Menus {
+  claim every line in @ledger {
+    if @is_last_years(line) { result.get(line.town) == line.served }
+  }
+
+  claim every town, _ in result {
+    any line in @ledger { @is_last_years(line) and line.town == town }
+  }
+
   year_before = min(@year, last_year) - 1
   Map.of(@ledger.filter(line => line.year == year_before), line => (line.town, line.served))
 }
 
 // What this year's diners in a town would order of a recipe.
 pub fn Game.trade(self, town: Town, served: Recipe) -> Trade {
+  claim result.coins() == @plates_ordered(town, served)
+
+  proof orders_by_road(self, town, served, @remembered())
   market.trade(@valley, @year, town, served, @remembered())
 }
 
@@ -297,10 +309,17 @@ pub fn Game.takings(self) -> List<Takings> {
   claim result.all_distinct(line => line.town)
 
   claim every line in result { line.coins >= 0 }
+  claim every line in result { line.coins == @plates_ordered(line.town, line.served) }
   claim every line in result { line.served == @family.cooks[line.cook].recipe() }
 
   var lines = List<Takings>()
-  for town in Town.all {
+  for at, town in Town.all {
+    invariant every id, member in @family.cooks {
+      if @is_working(id) and Int(member.person.town) < at {
+        any line in lines { line.cook == id }
+      }
+    }
+
     cook = @working_cook(town) else continue
     served = @family.cooks[cook].recipe()
     lines.push(Takings { year: @year, town, cook, served, coins: @trade(town, served).coins() })

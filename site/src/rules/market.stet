@@ -42,17 +42,21 @@ pub fn trade(valley: Valley, year: Int, town: Town, served: Recipe, remembered: 
   claim result.parties.map(party => party.from)
     == town.neighbors().filter(from => remembered.has(from))
   claim every party in result.parties {
-    party.plates == party_order(valley, year, party.from, party.memory, town, served)
+    party.plates == road_order(valley, year, party.from, party.memory, town, served)
   }
 
   // Every plate earns a coin, and nothing else does.
-  claim result.from_locals() == result.households.sum()
-  claim result.from_travelers() == result.parties.sum(party => party.plates)
-  claim result.coins() == result.from_locals() + result.from_travelers()
+  spec locals = households_order(valley, town, served)
+  spec travelers =
+    town.neighbors().sum(from => road_order(valley, year, from, remembered.get(from), town, served))
+  claim result.from_locals() == locals and result.from_travelers() == travelers
+  claim result.coins() == locals + travelers
   claim result.coins() >= 0
 
   var parties = List<Party>()
-  for from in town.neighbors() {
+  for at, from in town.neighbors() {
+    invariant parties.sum(party => party.plates) == town.neighbors()[..at]
+      .sum(near => road_order(valley, year, near, remembered.get(near), town, served))
     invariant every party in parties {
       party.from != town and remembered.get(party.from) == party.memory and party.plates >= 0
     }
@@ -68,15 +72,21 @@ pub fn trade(valley: Valley, year: Int, town: Town, served: Recipe, remembered: 
   }
 }
 
-// What one road's travelers order of `served` in `town`, having eaten `memory` in `from`.
-pub spec fn party_order(
+pub spec fn households_order(valley: Valley, town: Town, served: Recipe) -> Int {
+  valley.households(town).sum(taste => Diner { taste }.plates(served))
+}
+
+// What one road's travelers order of `served` in `town`, having eaten `memory` in `from`. If there
+// was nothing to eat there, nobody comes.
+pub spec fn road_order(
   valley: Valley,
   year: Int,
   from: Town,
-  memory: Recipe,
+  memory: Recipe?,
   town: Town,
   served: Recipe,
 ) -> Int {
+  if memory is none { return 0 }
   taste = halfway(valley.taste(from), valley.taste(town))
   era_of(year).travelers * Diner { taste, memory }.plates(served)
 }

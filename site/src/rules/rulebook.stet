@@ -69,3 +69,18 @@ spec fn Game.attends(self, id: CookId, move: Move) -> Bool {
 spec fn Game.menu_in(self, town: Town) -> Recipe? {
   @working_cook(town).map(id => @family.cooks[id].recipe())
 }
+
+spec fn Game.is_last_years(self, line: Takings) -> Bool { line.year + 1 == min(@year, 30) }
+
+// What those who ate at this line's branch order in `town`. They only come from next door, and only
+// in the year after their meal.
+spec fn Game.travelers_order(self, eaten: Takings, town: Town, served: Recipe) -> Int {
+  if not (@is_last_years(eaten) and town.is_next_to(eaten.town)) { return 0 }
+  market.road_order(@valley, @year, eaten.town, eaten.served, town, served)
+}
+
+// The brief's third rule: diners choose by their own taste and their memory of other branches.
+spec fn Game.plates_ordered(self, town: Town, served: Recipe) -> Int {
+  market.households_order(@valley, town, served)
+    + @ledger.sum(eaten => @travelers_order(eaten, town, served))
+}

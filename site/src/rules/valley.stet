@@ -13,6 +13,8 @@ pub data Applicant { name: Text, hands: Hands, years: Int }
 data Palate { taste: Recipe, households: List<Recipe> }
 
 pub type Valley { pub readonly number: ValleyNumber, palates: List<Palate> }
+  claim @palates.size == Town.all.size
+  claim every at, palate in @palates { palate.households.size == Town.all[at].households }
 
 pub const applicants_per_town = 3
 
