@@ -52,7 +52,11 @@ pub type Game {
   }
   claim every pub method { identical(@valley, old @valley) }
 
-pub fn Game.new(number: ValleyNumber) -> Game { Game { valley: Valley(number) } }
+pub fn Game.new(number: ValleyNumber) -> Game {
+  claim result.year == 1 and result.coins == starting_coins and result.fortune() == 0
+
+  Game { valley: Valley(number) }
+}
 
 pub fn Game.total_takings(self) -> Int { @ledger.sum(line => line.coins) }
 
@@ -135,6 +139,7 @@ pub fn Game.local_teachers(self, town: Town) -> List<CookId> {
 
 pub fn Game.price(self, move: Move) -> Int {
   claim result >= 0
+  claim if move == :end_year { result == 0 }
 
   match move {
     :hire(town, _, _) => if @latest_cook(town) is none {
@@ -214,6 +219,15 @@ pub fn Game.play(edit self, move: Move) {
   claim if fails { identical(self, old self) }
   claim if succeeds { @spent == old @spent + old @price(move) }
 
+  // The fortune gains the year's takings and loses the price of a visit or a retraining.
+  claim if succeeds {
+    @fortune() - old @fortune() == match move {
+      :hire(_, _, _) => 0
+      :visit_home(_) | :retrain(_, _) => -(old @price(move))
+      :end_year => (old @takings()).sum(line => line.coins)
+    }
+  }
+
   // However badly things go, a player can end the year, and is no poorer for it.
   claim if move == :end_year and not old @is_over() {
     succeeds and @year == old @year + 1 and @coins >= old @coins
@@ -222,6 +236,14 @@ pub fn Game.play(edit self, move: Move) {
   // Nobody leaves the family, and nobody's hands change.
   claim @family.cooks.size >= old @family.cooks.size
   claim every id, before in old @family.cooks { @family.cooks[id].person == before.person }
+
+  // A hire adds the applicant who was chosen, and no other move adds anyone.
+  claim if succeeds and move is :hire(town, applicant, _) {
+    @family.cooks.size == old @family.cooks.size + 1
+      and @family.cooks[old @family.cooks.size].person == (old self).applicants(town)[applicant]
+  } else {
+    @family.cooks.size == old @family.cooks.size
+  }
 
   // Only the pupil of a lesson gets another recipe or another teacher.
   claim every id, before in old @family.cooks {
@@ -279,6 +301,11 @@ fn Game.hire(edit self, town: Town, applicant: moves.ApplicantNumber, teacher: C
 
 // Those who want a town's stove this year, as they'd be entered in the family.
 pub fn Game.applicants(self, town: Town) -> List<Person> {
+  claim result.size == valley.applicants_per_town
+  claim every person in result {
+    person.town == town and 9 <= person.last_year - @year + 1 <= 16
+  }
+
   @valley.applicants(@year, town).map(it => Person {
     name: @family.unused_name(it.name),
     hands: it.hands,

@@ -29,6 +29,13 @@ test "opening a branch costs its price, and the year's end pays for every plate"
   expect (game.year, game.coins) == (2, 68 + plates)
 }
 
+test "a branch costs more in a larger town, and for a larger chain, even if that's shuttered" {
+  var game = small_chain()
+  game.wait_until(each(8, 25))
+  expect game.price(:hire(:reed_mill, 0, grandmother)) == 528
+  expect game.price(:hire(:lantern_city, 0, 2)) == 1_056
+}
+
 test "a cook has time for one lesson a year, as teacher or as pupil" {
   var game = Game(1)
   game.play(:hire(:tea_steps, 0, grandmother))

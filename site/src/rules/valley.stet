@@ -74,6 +74,9 @@ pub fn Valley.taste(self, town: Town) -> Recipe { @palates[Int(town)].taste }
 pub fn Valley.households(self, town: Town) -> List<Recipe> { @palates[Int(town)].households }
 
 pub fn Valley.applicants(self, year: Int, town: Town) -> List<Applicant> {
+  claim result.size == applicants_per_town
+  claim every applicant in result { 9 <= applicant.years <= 16 }
+
   var rng = random.stream(@number, year * Town.all.size + Int(town))
   rng.sample(names, applicants_per_town)
     .map(name => Applicant { name, hands: odd_hands(edit rng), years: rng.between(9, 16) })
