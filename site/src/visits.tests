@@ -22,4 +22,15 @@ pub const three_branches: List<Move> = [
   :hire(:plum_ford, 1, 0), :end_year, :end_year, :hire(:bell_hill, 2, 1), :end_year,
 ]
 
+// Leads to year 5. Ming's dumplings were faithful for four years, until a retraining just now.
+//
+//   Cook         Town       Served           Takings in years 1 to 4
+//   Grandmother  Old Well   100 100 100 100  100 118 118 134
+//   Ming         Plum Ford   98  98  90 100   43  56  56  56
+//   Peng         Tea Steps   98  99  76 101    -   -  90  90
+pub const ming_strays: List<Move> = [
+  :hire(:plum_ford, 0, 0), :end_year, :end_year, :hire(:tea_steps, 0, 0), :end_year, :end_year,
+  :retrain(:plum_ford, 2),
+]
+
 pub fn years(count: Size) -> List<Move> { List.filled(count, Move.end_year) }

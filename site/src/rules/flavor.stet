@@ -17,7 +17,15 @@ pub table Flavor | color: Literal {
 const noticeable = 12
 
 // A recipe is named for the ingredient that's furthest from Grandmother's amount.
-pub fn flavor_of(recipe: Recipe) -> Flavor { notes(recipe).first() else :faithful }
+pub fn flavor_of(recipe: Recipe) -> Flavor {
+  claim (result == :faithful) == is_faithful(recipe)
+
+  notes(recipe).first() else :faithful
+}
+
+pub spec fn is_faithful(recipe: Recipe) -> Bool {
+  [recipe.flour, recipe.pork, recipe.ginger, recipe.chili].all(amount => 88 < amount < 112)
+}
 
 // Names the two strongest notes, as in "fiery and lean".
 pub fn describe(recipe: Recipe) -> Text {

@@ -1,14 +1,13 @@
 // Who made the fortune, and how far they strayed.
 import ./family { CookId }
-import ./flavor { flavor_of }
+import ./flavor { flavor_of, is_faithful }
 import ./game { Game }
+import ./recipe { distance, original }
 
 // What each cook has taken, by their id.
 pub fn earnings(game: Game) -> List<Int> {
   claim result.size == game.family.cooks.size
-  claim every id, earned in result {
-    earned == game.ledger.sum(line => if line.cook == id { line.coins } else { 0 })
-  }
+  claim every id, earned in result { earned == own_takings(game, id) }
 
   // No coin is left out, or credited to two cooks.
   claim result.sum() == game.total_takings()
@@ -27,6 +26,11 @@ pub table Rank   | least_fortune: Int | title: Str             | remark: Str {
 }
 
 pub fn rank_of(fortune: Int) -> Rank {
+  claim result == :corner_shop or result.least_fortune <= fortune
+  claim every rank: Rank {
+    if rank.least_fortune <= fortune { rank.least_fortune <= result.least_fortune }
+  }
+
   Rank.all.last_where(rank => rank.least_fortune <= fortune) else :corner_shop
 }
 
@@ -34,15 +38,22 @@ pub data Award { title: Text, cook: CookId, reason: Text }
 
 // The honors among Grandmother's descendants. A tie goes to whoever was hired first.
 pub fn awards(game: Game) -> List<Award> {
+  claim result.size == if game.family.cooks.size == 1 { 0 } else { 4 }
+  claim if result is [most_earned, richest_line, stayed_truest, strayed_furthest] {
+    wins(game, most_earned.cook, id => own_takings(game, id))
+      and wins(game, richest_line.cook, id => takings_with_descendants(game, id))
+      and wins(game, stayed_truest.cook, id => -points_astray(game, id))
+      and wins(game, strayed_furthest.cook, id => points_astray(game, id))
+  }
+
   cooks = game.family.cooks
   earned = earnings(game)
   drifts = cooks.map(cook => cook.recipe().drift())
-  descendants: List<CookId> = List.filled_by(cooks.size - 1, index => index + 1)
 
-  richest = descendants.min_by(id => -earned[id]) else return []
-  founder = descendants.min_by(id => -line_earnings(game, id)) else return []
-  truest = descendants.min_by(id => drifts[id]) else return []
-  furthest = descendants.min_by(id => -drifts[id]) else return []
+  richest = best_descendant(game, id => earned[id]) else return []
+  founder = best_descendant(game, id => line_earnings(game, id)) else return []
+  truest = best_descendant(game, id => -drifts[id]) else return []
+  furthest = best_descendant(game, id => drifts[id]) else return []
 
   [
     Award {
@@ -60,12 +71,48 @@ pub fn awards(game: Game) -> List<Award> {
   ]
 }
 
+fn best_descendant(game: Game, score: fn(CookId) -> Int) -> CookId? {
+  claim (result is none) == (game.family.cooks.size == 1)
+  claim if result is some(winner) { wins(game, winner, score) }
+
+  descendants: List<CookId> = List.filled_by(game.family.cooks.size - 1, index => index + 1)
+  prove every id in 1..game.family.cooks.size { descendants[id - 1] == id }
+  descendants.min_by(id => -score(id))
+}
+
 // What a cook and all who now descend from them have taken.
 fn line_earnings(game: Game, elder: CookId) -> Int {
+  require elder < game.family.cooks.size
+  claim result == takings_with_descendants(game, elder)
+
   game.ledger.filter(line => game.family.descends_from(line.cook, elder)).sum(line => line.coins)
 }
 
 // The coins that came from dumplings that weren't faithful on the day that they were sold.
 pub fn takings_from_accidents(game: Game) -> Int {
+  claim game.total_takings() - result
+    == game.ledger.sum(line => if is_faithful(line.served) { line.coins } else { 0 })
+
   game.ledger.filter(line => flavor_of(line.served) != :faithful).sum(line => line.coins)
+}
+
+// Whether no descendant scores more than this one, and none who was hired earlier scores as much.
+spec fn wins(game: Game, winner: CookId, score: fn(CookId) -> Int) -> Bool {
+  1 <= winner < game.family.cooks.size and every rival in 1..game.family.cooks.size {
+    if rival < winner { score(rival) < score(winner) } else { score(rival) <= score(winner) }
+  }
+}
+
+spec fn own_takings(game: Game, id: Int) -> Int {
+  game.ledger.sum(line => if line.cook == id { line.coins } else { 0 })
+}
+
+spec fn takings_with_descendants(game: Game, id: Int) -> Int {
+  if not (0 <= id < game.family.cooks.size) { return 0 }
+  game.ledger.sum(line => if game.family.descends_from(line.cook, id) { line.coins } else { 0 })
+}
+
+spec fn points_astray(game: Game, id: Int) -> Int {
+  cook = game.family.cooks.get(id) else return 0
+  distance(cook.recipe(), original)
 }

@@ -1,5 +1,5 @@
 import test_tabs { css }
-import ../visits { open_after, three_branches, years }
+import ../visits { ming_strays, open_after, three_branches, years }
 
 // Min's visit costs 60, and year 4 then brings in 118 at home, 125 from Dai and 107 from Min.
 test "the verdict adds up the fortune, and honors the right cooks" with test_tabs {
@@ -21,4 +21,34 @@ test "a line's takings include those of its pupils" with test_tabs {
   tab.click("Tasting chart")
   expect tab.texts(css(".award p"))[..2]
     == ["Dai of Plum Ford, 313 coins", "Dai of Plum Ford, 401 coins in all"]
+}
+
+// Ming has taken 367, Long 88 and Gang 16. Ming taught Gang, and Long has since retrained Ming.
+test "the richest line can be headed by a cook who earned little" with test_tabs {
+  tab = open_after([
+    :hire(:plum_ford, 0, 0), :end_year, :end_year, :hire(:reed_mill, 0, 0), :end_year, :end_year,
+    :hire(:bell_hill, 2, 1), :end_year, :retrain(:plum_ford, 2), :end_year,
+  ])
+  tab.click("Tasting chart")
+  expect tab.texts(css(".award h3"))
+    == ["Earned the most", "Heads the richest line", "Stayed truest", "Strayed furthest"]
+  expect tab.texts(css(".award p")) == [
+    "Ming of Plum Ford, 367 coins",
+    "Long of Reed Mill, 471 coins in all",
+    "Ming of Plum Ford, 21 astray",
+    "Long of Reed Mill, 29 astray",
+  ]
+}
+
+test "Grandmother alone wins no honors" with test_tabs {
+  tab = open_after(years(30))
+  expect tab.texts(css(".sums dd")) == ["2,000", "0", "0", "2,000"]
+  expect tab.count(css(".award")) == 0
+}
+
+test "a dumpling counts as faithful if it was when it was sold" with test_tabs {
+  tab = open_after(ming_strays)
+  tab.click("Tasting chart")
+  expect tab.attribute(css("#taste-1"), "aria-label") == "Ming: mellow, 40 astray, 211 coins"
+  expect tab.texts(css(".sums dd")) == ["681", "180", "200", "661"]
 }
