@@ -1,6 +1,6 @@
 // Who made the fortune, and how far they strayed.
 import ./family { CookId }
-import ./flavor { flavor_of, is_faithful }
+import ./flavor { Flavor, flavor_of, is_faithful }
 import ./game { Game }
 import ./recipe { distance, original }
 
@@ -94,6 +94,39 @@ pub fn takings_from_accidents(game: Game) -> Int {
     == game.ledger.sum(line => if is_faithful(line.served) { line.coins } else { 0 })
 
   game.ledger.filter(line => flavor_of(line.served) != :faithful).sum(line => line.coins)
+}
+
+// The flavors that earned anything in a year, each with its coins.
+pub fn takings_by_flavor(game: Game, year: Int) -> List<(Flavor, Int)> {
+  claim every part in result { part.1 == sold(game, year, part.0) and part.1 > 0 }
+  claim every flavor in Flavor.all {
+    if sold(game, year, flavor) > 0 {
+      any part in result { part.0 == flavor }
+    }
+  }
+
+  claim result.all_distinct(part => part.0)
+
+  lines = game.ledger.filter(line => line.year == year)
+  parts = Flavor.all.map(
+    flavor => (
+      flavor,
+      lines.filter(line => flavor_of(line.served) == flavor).sum(line => line.coins),
+    )
+  )
+  prove every at, flavor in Flavor.all {
+    parts[at].0 == flavor and parts[at].1 == sold(game, year, flavor)
+  }
+
+  parts.filter(((_, coins)) => coins > 0)
+}
+
+spec fn sold(game: Game, year: Int, flavor: Flavor) -> Int {
+  game.ledger.sum(line => if line.year == year and flavor_of(line.served) == flavor {
+    line.coins
+  } else {
+    0
+  })
 }
 
 // Whether no descendant scores more than this one, and none who was hired earlier scores as much.

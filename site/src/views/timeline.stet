@@ -1,26 +1,15 @@
 // The thirty years as bars, each divided by the flavors that earned it.
 import ../rules/family { grandmothers_last_year }
-import ../rules/flavor { Flavor, flavor_of }
+import ../rules/flavor { Flavor }
 import ../rules/game { Game, last_year }
 import ../rules/market { Era }
+import ../rules/tasting { takings_by_flavor }
 
 const landmarks: List<(Int, Text)> = [
   (Era.coaches.first_year, "Coaches"),
   (grandmothers_last_year, "Last visit"),
   (Era.railway.first_year, "Railway"),
 ]
-
-fn takings_by_flavor(game: Game, year: Int) -> List<(Flavor, Int)> {
-  lines = game.ledger.filter(line => line.year == year)
-  Flavor.all
-    .map(
-      flavor => (
-        flavor,
-        lines.filter(line => flavor_of(line.served) == flavor).sum(line => line.coins),
-      )
-    )
-    .filter(((_, coins)) => coins > 0)
-}
 
 fn total(parts: [(Flavor, Int)]) -> Int { parts.sum(((_, coins)) => coins) }
 

@@ -1,5 +1,5 @@
 import test_tabs { css }
-import ../visits { open_after, three_branches }
+import ../visits { ming_strays, open_after, three_branches }
 
 test "each year's bar has its takings, split by flavor against the best year" with test_tabs {
   tab = open_after(three_branches)
@@ -10,4 +10,10 @@ test "each year's bar has its takings, split by flavor against the best year" wi
   expect tab.count(css(`li:nth-child(1) .gingery[style*="28%"]`)) == 1
   expect tab.count(css(`li:nth-child(3) .doughy[style*="27%"]`)) == 1
   expect tab.texts(css(".now")) == ["4"]
+}
+
+test "a past year's bar keeps the flavors that were served then" with test_tabs {
+  tab = open_after(ming_strays + [:end_year])
+  mellow = [1, 2, 3, 5].map(year => tab.count(css("li:nth-child({year}) .bar .mellow")))
+  expect mellow == [0, 0, 1, 1]
 }
