@@ -13,18 +13,28 @@ pub Diary is Json
 
 // Fails if the rules refuse any of the moves.
 pub fn Diary.replay(self) -> Game {
+  claim if succeeds {
+    result.valley.number == @valley and result.year == 1 + @years_ended()
+  }
+
   var game = Game(@valley)
   for move in @moves { game.play(move) }
   game
 }
 
 pub fn read(text: Str) -> Diary? {
+  // Calling replay here also claims that it doesn't fail.
+  claim if result is some(diary) { diary.replay().valley.number == diary.valley }
+
   diary = try json.try_decode<Diary>(text)
   _ = diary.replay() catch _ { return none }
   diary
 }
 
 pub fn Diary.add(edit self, move: Move) {
+  claim if fails { identical(self, old self) } else { @moves == old @moves + [move] }
+  claim if (old self).replay() returns game { succeeds == (game.refusal(move) is none) }
+
   if @replay().refusal(move) is some(refusal) { fail refusal }
   @moves.push(move)
 }
@@ -33,5 +43,14 @@ pub fn Diary.add(edit self, move: Move) {
 pub fn Diary.can_undo(self) -> Bool { @moves.last() is some(move) and move != :end_year }
 
 pub fn Diary.undo(edit self) {
+  claim @valley == old @valley and @years_ended() == old @years_ended()
+  claim if (old @moves).last() is some(move) and move != :end_year {
+    @moves + [move] == old @moves
+  } else {
+    @moves == old @moves
+  }
+
   if @can_undo() { _ = @moves.pop() }
 }
+
+spec fn Diary.years_ended(self) -> Int { @moves.count(move => move == :end_year) }

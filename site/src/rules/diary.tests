@@ -6,9 +6,22 @@ test "a whole game comes back from its saved text" {
   expect diary.replay() == game
 }
 
+const finished_game: [u8] = embed "finished_game.json"
+
+// These figures were recorded, and not worked out. If a change to prices, roads or how valleys are
+// dealt fails here, it also changes or loses the games that people have saved.
+test "a game that was saved by the first version still ends as it did" {
+  game = json.decode<Diary>(finished_game).replay()
+  expect (game.year, game.fortune(), game.coins) == (31, 48_402, 34_782)
+}
+
 test "saved text that breaks the rules isn't read" {
   expect read(json.encode(Diary { moves: [:hire(:heron_port, 0, 0)] })) is none
   expect read(`{"valley": 0}`) is none
+  expect read(`{"moves": [{"hire": ["plum_ford", 3, 0]}]}`) is none
+  expect read(`{"moves": [{"hire": ["plum_ford", 0, -1]}]}`) is none
+  expect read(`{"moves": [{"hire": ["plum_ford", 2, 0]}]}`) is not none
+  expect read(json.encode(Diary { moves: List.filled(31, Move.end_year) })) is none
   expect read("dumplings") is none
 }
 
