@@ -13,6 +13,8 @@ pub Diary is Json
 
 // Fails if the rules refuse any of the moves.
 pub fn Diary.replay(self) -> Game {
+  // A panic here would come back at every reload.
+  claim never panics except ["deep recursion"]
   claim if succeeds {
     result.valley.number == @valley and result.year == 1 + @years_ended()
   }

@@ -2,6 +2,8 @@
 import ./recipe { Hands, Recipe, original }
 import ./towns { Town, home }
 
+part proofs/family
+
 // A cook's position in the family, in the order of hiring. Nobody is ever removed.
 pub type CookId = Size
 
@@ -93,6 +95,7 @@ pub fn Family.hire(edit self, person: Person, teacher: CookId) {
 
 fn Family.taught(self, person: Person, teacher: CookId) -> Cook {
   elder = @cooks[teacher]
+  proof generation_is_below_size(self, teacher)
   Cook { person, teacher, generation: elder.generation + 1, shown: elder.recipe() }
 }
 
@@ -111,9 +114,13 @@ pub fn Family.reteach(edit self, pupil: CookId, teacher: CookId) {
 }
 
 fn Family.after_lesson(self, id: CookId, pupil: CookId, teacher: CookId) -> Cook {
+  require teacher < @cooks.size
+
   cook = @cooks[id]
   if id == pupil { return @taught(cook.person, teacher) }
   if not @descends_from(id, pupil) { return cook }
+  proof generation_is_below_size(self, id)
+  proof generation_is_below_size(self, teacher)
   below_pupil = cook.generation - @cooks[pupil].generation
   Cook { ..cook, generation: @cooks[teacher].generation + 1 + below_pupil }
 }

@@ -30,6 +30,7 @@ pub type Game {
   claim 1 <= @year <= last_year + 1
   claim @coins >= 0
   claim @coins == starting_coins + @ledger.sum(line => line.coins) - @spent
+  claim 0 <= @tuition <= @spent
   claim every id in @busy { id < @family.cooks.size }
   // A cook who has a successor has retired, so no stove has two cooks and nobody is dismissed.
   claim every later, successor in @family.cooks {
@@ -46,6 +47,9 @@ pub type Game {
       and @family.cooks[line.cook].person.last_year >= line.year
   }
   claim @ledger.all_distinct(line => (line.year, line.town))
+  // These two keep the ledger's sums from overflowing.
+  claim @ledger.size <= Town.all.size * (@year - 1)
+  claim every line in @ledger { 0 <= line.coins <= market.takings_ceiling }
   // Travelers' memories and the tasting chart both rest on the past staying as it was.
   claim every pub method {
     @ledger.size >= old @ledger.size and @ledger[..old @ledger.size] == old @ledger
@@ -215,6 +219,10 @@ fn Game.busy_refusal(self, id: CookId) -> Refusal? {
 
 // This is the only way to change a game.
 pub fn Game.play(edit self, move: Move) {
+  // The only recursion follows a line of teachers.
+  claim never panics except ["deep recursion"]
+  claim terminates
+
   claim fails == (old @refusal(move) is not none)
   claim if fails { identical(self, old self) }
   claim if succeeds { @spent == old @spent + old @price(move) }
@@ -333,9 +341,9 @@ pub fn Game.takings(self) -> List<Takings> {
     }
   }
 
-  claim result.all_distinct(line => line.town)
+  claim result.all_distinct(line => line.town) and result.size <= Town.all.size
 
-  claim every line in result { line.coins >= 0 }
+  claim every line in result { 0 <= line.coins <= market.takings_ceiling }
   claim every line in result { line.coins == @plates_ordered(line.town, line.served) }
   claim every line in result { line.served == @family.cooks[line.cook].recipe() }
 
@@ -359,6 +367,8 @@ fn Game.end_year(edit self) {
   require not @is_over()
 
   lines = @takings()
+  proof sum_bounds(lines, line => line.coins, 0, market.takings_ceiling)
+  proof sum_bounds(@ledger, line => line.coins, 0, market.takings_ceiling)
   @coins += lines.sum(line => line.coins)
   @ledger += lines
   @busy.clear()

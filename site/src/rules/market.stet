@@ -20,14 +20,28 @@ pub fn era_of(year: Int) -> Era {
   Era.all.last_where(era => era.first_year <= year) else :footpaths
 }
 
+// No branch can take this much in a year. It isn't a rule, and only shows that sums can't overflow.
+pub const takings_ceiling = 2_000
+
 // The travelers who come by one road, and remember the branch at its other end.
 pub data Party { from: Town, memory: Recipe, plates: Int }
 
-pub data Trade { households: List<Int>, parties: List<Party> }
+pub type Trade { pub readonly households: List<Int>, pub readonly parties: List<Party> }
+  // No order is negative, or large enough to overflow a sum.
+  claim @households.size <= 12 and every plates in @households { 0 <= plates <= 20 }
+  claim @parties.size <= 12 and every party in @parties { 0 <= party.plates <= 4 * 23 }
 
 pub fn Trade.from_locals(self) -> Int { @households.sum() }
 pub fn Trade.from_travelers(self) -> Int { @parties.sum(party => party.plates) }
-pub fn Trade.coins(self) -> Int { @from_locals() + @from_travelers() }
+
+pub fn Trade.coins(self) -> Int {
+  claim never panics
+  claim 0 <= result <= takings_ceiling
+
+  prove 0 <= @households.sum() <= 20 * @households.size
+  proof sum_bounds(@parties, party => party.plates, 0, 4 * 23)
+  @from_locals() + @from_travelers()
+}
 
 // `remembered` is what the branches served the year before.
 pub fn trade(valley: Valley, year: Int, town: Town, served: Recipe, remembered: Menus) -> Trade {
@@ -51,14 +65,15 @@ pub fn trade(valley: Valley, year: Int, town: Town, served: Recipe, remembered: 
     town.neighbors().sum(from => road_order(valley, year, from, remembered.get(from), town, served))
   claim result.from_locals() == locals and result.from_travelers() == travelers
   claim result.coins() == locals + travelers
-  claim result.coins() >= 0
 
   var parties = List<Party>()
   for at, from in town.neighbors() {
     invariant parties.sum(party => party.plates) == town.neighbors()[..at]
       .sum(near => road_order(valley, year, near, remembered.get(near), town, served))
     invariant every party in parties {
-      party.from != town and remembered.get(party.from) == party.memory and party.plates >= 0
+      party.from != town
+        and remembered.get(party.from) == party.memory
+        and 0 <= party.plates <= 4 * 23
     }
 
     memory = remembered.get(from) else continue
