@@ -40,6 +40,19 @@ pub fn forecast(game: Game, move: Move) -> Forecast? {
   }
 }
 
+// Nothing calls this. It claims that whoever pays for an offer gets the dumpling that it showed.
+pub fn offer_is_honored(take game: Game, move: Move) -> Bool {
+  claim result
+
+  offer = forecast(game, move)
+  game.play(move) catch _ { return true }
+  match move {
+    :hire(town, _, _) | :visit_home(town) | :retrain(town, _) =>
+      offer is some(shown) and game.menus().get(town) == shown.recipe
+    :end_year => offer is none
+  }
+}
+
 // What locals and travelers would spend in a town and its neighbors, if these menus never changed.
 // No other branch is touched by what that town serves.
 fn settled_trade(game: Game, center: Town, menus: Menus) -> (Int, Int) {

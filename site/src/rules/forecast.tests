@@ -20,6 +20,27 @@ test "every forecast comes true in the year after its move" {
   }
 }
 
+// What the whole chain takes from locals and from travelers, if they remember today's menus.
+fn settled_income(game: Game) -> (Int, Int) {
+  menus = game.menus()
+  trades = menus.map((town, served) => market.trade(game.valley, game.year, town, served, menus))
+  (trades.sum(it => it.from_locals()), trades.sum(it => it.from_travelers()))
+}
+
+test "a forecast covers the whole chain on today's roads, on both sides of each new era" {
+  game = Player.hasty.play(45, year: each(8, 9, 22, 23, 30)).0
+  before = settled_income(game)
+  lessons = allowed_lessons(game)
+  expect not lessons.is_empty()
+  for move in lessons {
+    promised = forecast(game, move) else panic("every lesson has a forecast")
+    var changed = copy game
+    changed.play(move)
+    expect settled_income(changed)
+      == (before.0 + promised.from_locals, before.1 + promised.from_travelers)
+  }
+}
+
 test "care beats haste, and following the forecasts beats mere faithfulness" {
   valley = each(1, 2, 3)
   fortunes = Player.all.map(player => player.play(valley).0.fortune())
