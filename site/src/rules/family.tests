@@ -33,3 +33,14 @@ test "namesakes are numbered" {
   expect sample().unused_name("Me") == "Me"
   expect sample().unused_name("Mei") == "Mei V"
 }
+
+// The table of cooks uses their names as its keys.
+test "no two cooks get the same name, even when the numerals run out" {
+  var family = Family()
+  for _ in 0..8 {
+    family.hire(Person { ..person(Hands {}), name: family.unused_name("Mei") }, grandmother)
+  }
+
+  expect family.cooks[1..].map(cook => cook.person.name)
+    == ["Mei", "Mei II", "Mei III", "Mei IV", "Mei V", "Mei VI", "Mei 7", "Mei 8"]
+}

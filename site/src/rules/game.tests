@@ -135,7 +135,17 @@ test "Grandmother cooks and takes visitors for twenty years" {
   expect game.refusal(:visit_home(:plum_ford)) is none
   game.wait_until(21)
   expect game.refusal(:visit_home(:plum_ford)) == :grandmother_retired
+  expect not game.is_conceivable(:visit_home(:plum_ford))
   expect game.refusal(:hire(home, 0, grandmother)) is none
+}
+
+test "a town can hire as long as one of its teachers is free" {
+  var game = small_chain()
+  game.wait_until(9)
+  game.play(:visit_home(:bell_hill))
+  expect game.can_hire(:reed_mill) and not game.can_hire(:lantern_city)
+  game.play(:retrain(:plum_ford, 3))
+  expect not game.can_hire(:reed_mill)
 }
 
 test "nothing can be done after thirty years" (move: Move) {

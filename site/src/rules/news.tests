@@ -16,3 +16,8 @@ test "milestones and empty stoves come before gossip" {
   expect news_in(21)
     == "Grandmother has hung up her apron. Nobody is cooking in Old Well or Plum Ford or Bell Hill."
 }
+
+test "a player is warned of the last year for a visit home, and of the last year of all" {
+  expect news_in(20).starts_with("It's Grandmother's last year")
+  expect news_in(30).starts_with("This is the last year")
+}

@@ -3,6 +3,9 @@ import ./players { Player }
 expect [-30, 7_999, 8_000, 44_000].map(rank_of)
   == [:corner_shop, :corner_shop, :local_name, :dynasty]
 
+expect [19_999, 20_000, 31_999, 32_000, 43_999].map(rank_of)
+  == [:local_name, :chain, :chain, :household_word, :household_word]
+
 test "the lines of Grandmother's own pupils share out all that she didn't earn herself" {
   game = Player.shrewd.play(3).0
   var shared = 0
