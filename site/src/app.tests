@@ -30,6 +30,12 @@ test "a damaged save gives a fresh game" {
   expect tab.texts(css(".figures dd")) == ["2 of 30", "300", "100"]
 }
 
+test "a save whose moves the rules refuse gives a fresh game" {
+  tab = open_after([:end_year, :end_year, :hire(:heron_port, 0, 0)])
+  tab.click("End the year")
+  expect tab.texts(css(".figures dd")) == ["2 of 30", "300", "100"]
+}
+
 test "undo refunds this year's moves, and stops at the year's start" {
   tab = open_after(three_branches + [:visit_home(:bell_hill)])
   tab.click("Undo")
@@ -63,6 +69,22 @@ test "a new game begins on the map of the chosen valley" {
   tab.click("Start")
   expect tab.texts(css(".figures dd")) == ["1 of 30", "200", "0"]
   expect tab.texts(css("#town-plum_ford .liking")) == ["likes it fiery"]
+}
+
+test "a new game begins at home, whichever town was chosen in the last one" {
+  tab = open_after(three_branches)
+  tab.click("Bell Hill")
+  tab.click("New game")
+  tab.click("Start")
+  expect tab.texts(css("#town-panel h2")) == ["Old Well"]
+}
+
+test "a finished game stays in year 30, and shows that year's takings" {
+  tab = open_after(years(20) + [:hire(:old_well, 0, 0)] + years(9))
+  due = tab.texts(css(".due"))[0].replace("+", "")
+  tab.click("End the year")
+  expect tab.texts(css(".figures dd"))[0] == "30 of 30"
+  expect tab.attribute(css("li:nth-child(30) > .bar"), "aria-label") == "Year 30: {due} coins"
 }
 
 test "the rules can be read and put away" {

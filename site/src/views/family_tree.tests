@@ -29,3 +29,9 @@ test "retired cooks stay in the tree, and a lesson that's out of date is dashed"
   expect tab.texts(css(".post"))[..3] == ["Old Well", "Plum Ford", "retired"]
   expect tab.count(css(".outdated")) == 1 and tab.count(css(".outdated:nth-child(2)")) == 1
 }
+
+test "a cook stays retired when a successor takes their stove" {
+  tab = open_after(three_branches + years(11) + [:hire(:bell_hill, 0, 2)])
+  tab.click("Family tree")
+  expect tab.texts(css(".post")) == ["Old Well", "Plum Ford", "retired", "Bell Hill"]
+}

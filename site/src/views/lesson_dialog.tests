@@ -108,3 +108,37 @@ test "hiring starts with a teacher who is free" {
   expect tab.texts(css(".teachers small")) == ["busy", "Tea Steps"]
   expect tab.attribute("Taught by Tao", "aria-pressed") == "true"
 }
+
+test "an offer's bars show the recipe that the lesson gives" {
+  tab = open_after(three_branches)
+  tab.click("Bell Hill")
+  tab.click("Visit home · 60")
+  expect tab.texts(css(".offer .bars b")) == ["+23", "−3", "0", "−1"]
+}
+
+test "an applicant only stays to the end if they'll cook in year 30" {
+  tab = open_after(three_branches + years(13))
+  tab.click("Bell Hill")
+  tab.click("Hire a successor · 60")
+  expect tab.texts(css(".offer h3"))
+    == ["Bao stays to the end", "Qing stays through year 26", "Lu stays through year 29"]
+
+  // In year 18, the three would stay for 13, 15 and 10 years.
+  tab.click("Not now")
+  tab.click("End the year")
+  tab.click("Hire a successor · 60")
+  expect tab.texts(css(".offer h3"))
+    == ["Qing stays to the end", "Min II stays to the end", "Bao stays through year 27"]
+}
+
+test "offers are withdrawn when another tab undoes the hire that they depend on" {
+  (first, second) = (open_after([:hire(:plum_ford, 1, 0)]), open_tab("/"))
+  (town, errand) = each(("Plum Ford", "Visit home · 30"), ("Bell Hill", "Open a branch · 308"))
+  second.click(town)
+  second.click(errand)
+  expect second.count(css(".offer")) > 0
+  first.click("Undo")
+  expect second.count(css(".offer")) == 0
+  second.click("Not now")
+  expect second.texts(css(".figures dd")) == ["1 of 30", "200", "0"]
+}

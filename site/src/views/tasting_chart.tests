@@ -1,5 +1,5 @@
 import test_tabs { css, open_tab }
-import ../visits { open_after, three_branches, years }
+import ../visits { ming_strays, open_after, three_branches, years }
 
 with test_tabs
 
@@ -39,4 +39,18 @@ test "the thirtieth year ends in the tasting" {
   expect tab.count(css(".steamer")) == 1 and not tab.is_visible("End the year")
   tab.click("Valley")
   expect tab.count(css(".errands button")) == 0
+}
+
+test "the chart and the table follow a retraining" {
+  tab = open_after(ming_strays)
+  tab.click("Tasting chart")
+  expect tab.texts(css("td")).filter(text => text != "") == [
+    "Grandmother", "Old Well", "nobody", "faithful", "0", "0", "470",
+    "Ming", "Plum Ford", "Peng", "mellow", "2", "40", "211",
+    "Peng", "Tea Steps", "Grandmother", "mellow", "1", "28", "180",
+  ]
+
+  // Peng is 86 + 4 × 28 units out at 120°, and Ming is 86 + 4 × 40 out at 240°.
+  expect tab.count(css(`.teaching[d="M0 0L171 99"]`)) == 1
+  expect tab.count(css(`.teaching[d="M171 99L-213 123"]`)) == 1
 }

@@ -1,5 +1,5 @@
 import test_tabs { css, open_tab }
-import ../visits { open_after, three_branches, years }
+import ../visits { ming_strays, open_after, three_branches, years }
 
 with test_tabs
 
@@ -45,4 +45,16 @@ test "on a phone, choosing a town brings its buttons into view" {
   tab.click("Plum Ford")
   box = tab.bounding_box("Visit home · 30")
   expect box.y + box.height <= 800.0
+}
+
+test "a road is marked as punished from 28 points, as the legend says" {
+  tab = open_after(ming_strays)
+  expect tab.texts(css(".unalike")) == ["40", "28"]
+  expect tab.texts(css(".legend .loss")) == ["punish 28 or more"]
+}
+
+test "the tag of a town that can't hire only chooses that town" {
+  tab = open_after(three_branches)
+  tab.click(css("#town-plum_ford .tag"))
+  expect tab.texts(css("#town-panel h2")) == ["Plum Ford"] and tab.count(css("dialog")) == 0
 }

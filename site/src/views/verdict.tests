@@ -1,4 +1,5 @@
 import test_tabs { css }
+import ../rules/players { Player }
 import ../visits { ming_strays, open_after, three_branches, years }
 
 // Min's visit costs 60, and year 4 then brings in 118 at home, 125 from Dai and 107 from Min.
@@ -51,4 +52,20 @@ test "a dumpling counts as faithful if it was when it was sold" with test_tabs {
   tab.click("Tasting chart")
   expect tab.attribute(css("#taste-1"), "aria-label") == "Ming: mellow, 40 astray, 211 coins"
   expect tab.texts(css(".sums dd")) == ["681", "180", "200", "661"]
+}
+
+test "the honors for drift go by today's recipes" with test_tabs {
+  tab = open_after(ming_strays)
+  tab.click("Tasting chart")
+  expect tab.texts(css(".award p"))[2..]
+    == ["Peng of Tea Steps, 28 astray", "Ming of Plum Ford, 40 astray"]
+}
+
+test "the price of lessons can cost a rank" with test_tabs {
+  (game, moves) = Player.shrewd.play(45, year: 25)
+  expect game.fortune() < 32_000 <= game.total_takings()
+  tab = open_after(moves)
+  tab.click("Tasting chart")
+  expect tab.texts(css(".verdict h2, .next"))
+    == ["A prosperous chain", "“A household word” takes 32,000."]
 }
