@@ -35,6 +35,7 @@ pub fn read(text: Str) -> Diary? {
 
 pub fn Diary.add(edit self, move: Move) {
   claim if fails { identical(self, old self) } else { @moves == old @moves + [move] }
+  claim @valley == old @valley
   claim if (old self).replay() returns game { succeeds == (game.refusal(move) is none) }
 
   if @replay().refusal(move) is some(refusal) { fail refusal }

@@ -349,6 +349,7 @@ pub fn Game.takings(self) -> List<Takings> {
 
   var lines = List<Takings>()
   for at, town in Town.all {
+    // The cooks of the towns so far have their lines.
     invariant every id, member in @family.cooks {
       if @is_working(id) and Int(member.person.town) < at {
         any line in lines { line.cook == id }
