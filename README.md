@@ -45,34 +45,67 @@ nobody has taught them anything new. The rest was decided as follows.
 
 ## What's proved
 
-These hold for every call that returns. It isn't proved that the page never panics.
+The proofs cover site/src/rules, and stop there. None says what the page draws, or which move a
+button makes. They hold for every call that returns.
+
+**Cooks and lessons**
 
 - Everyone but Grandmother has one teacher, and following teachers always ends at her. Her own
   recipe is always the original.
 - No move removes a cook or changes their hands. Only a lesson's pupil gets a new recipe or
   teacher, and that recipe is the teacher's, scaled by the pupil's measures to the nearest point,
-  short of the limits on an amount.
-- An open branch serves its cook's recipe. Each household orders by its own taste, and a dumpling
-  that's nearer to that taste never sells it less.
-- A traveler's memory is of another branch. A more different memory never sells more, and a gap of
-  28 points costs a plate from anyone who would have bought one. That the memory is last year's,
-  and from one road away, is only tested, as is adding up the travelers' orders.
-- The purse is never negative, and is the starting coins plus takings less spending. A refused move
-  changes nothing. Until the game is over you can always end the year, and are no poorer for it.
+  short of the limits on an amount. It's the recipe that the move's forecast gave.
+- A move is allowed exactly when the rules above allow it and the purse covers its price. So a
+  retired cook retrains nobody. A refused move changes nothing.
+- Nobody gives or takes two lessons in a year, and a lesson takes nobody else's time.
+- A hire adds the chosen applicant, who stays for 9 to 16 years. No stove has two cooks at once.
+
+**Diners and the ledger**
+
+- Ending a year adds one line to the ledger for each open branch, with its cook and their recipe.
+  No other move adds a line, and none changes a past line or anyone's taste.
+- A line's coins are exactly what that town's households and travelers order by the rules above.
+  Travelers come from every branch one road away that has a line for the year before, and from no
+  other. They remember the dumpling on that line.
+- A dumpling that's nearer to a household's taste never sells it less. A more different memory never
+  sells more, and a gap of 28 points costs a plate from anyone who would have bought one.
+
+**Money and the tasting**
+
+- The purse is never negative, and is the starting coins plus takings less spending. The fortune is
+  takings less visits and retraining. Until the game is over you can always end the year, and are no
+  poorer for it.
 - The cooks' earnings that go into the tasting chart match the ledger, and add up to all takings.
+  The takings from accidents, and each year's by flavor, go by what was served at the time.
+- Each honor goes to the descendant with the best figure for it, or to the first hired if they tie.
+  A line's figure includes all who now descend from its head. A fortune gets the highest rank that
+  it reaches.
+
+**Saving**
+
+- Saved text is only accepted if the rules allow all of its moves. A move is written down exactly
+  when it's allowed. Undo drops just the last move, and never the end of a year.
+- Making a move or replaying a save never panics, unless following a line of teachers runs out of
+  stack.
 
 ## What's only tested
 
-Prices, retirements, the reasons for refusing a move, forecasts, the fortune, the honors, saving,
-undo and all that's drawn. Random games are compared with a plain model of the diners. Page tests
-read figures and drawings back against answers worked out by hand, and one plays a whole game.
+- **What the claims take as given:** prices, the starting coins, the roads, the limits on an amount,
+  where each rank begins, which name an accident gets, and how a valley's tastes and applicants are
+  dealt and looked up. A finished game is kept as saved text, and has to replay to the same fortune.
+- **The rest of the rules:** the reason that a refusal gives, the coins in a forecast, the honors'
+  titles and the figures beside them, namesakes, the news, and that a good save is read back.
+- **The page:** its storage, its controls and all that's drawn. Page tests read figures and drawings
+  back against answers worked out by hand, and one plays a whole game.
 
-The claims also share a few helpers with the code, which are only tested: finding who is at a
-stove, looking up an ingredient, and the exact distance between two recipes.
+Random games are also compared with a plain model of the diners. Outside of moves and replays, an
+index or a sum that isn't proved safe is checked at run time, so it isn't proved that the page never
+panics.
 
 ## The code
 
 site/src/rules has the rules, with no vars or views. Begin at family.stet, diner.stet and game.stet.
+rulebook.stet states them again for game.stet's claims, and has to stay apart from the code.
 site/src/session.stet has the state, and site/src/views draws it. A saved game is a list of moves
 that's replayed, so a change to prices or to how valleys are dealt changes saved games too. One
 that no longer replays gives way to a fresh game.
