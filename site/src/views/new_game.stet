@@ -12,7 +12,8 @@ pub view NewGameDialog(current: ValleyNumber, on.close) {
   }
 
   <dialog.Dialog aria-label="Start a new game" on.close={on.close()}>
-    <h2>"Start again from one shop"</h2>
+    // If the focus began in the field, a second Enter would erase the game.
+    <h2 tabindex="-1" autofocus>"Start again from one shop"</h2>
     <form on.submit={start()}>
       <p>"This erases your game in valley {current}."</p>
       <label>

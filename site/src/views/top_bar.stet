@@ -43,7 +43,12 @@ pub view TopBar(game: Game) {
         >
           <Icon name={icons.undo_2}/>
         </button>
-        <button class="primary" aria-label="End the year" on.click={session.play(:end_year)}>
+        // This can't be undone, so a double click counts once.
+        <button
+          class="primary"
+          aria-label="End the year"
+          on.click={if event.click_count != 2 { session.play(:end_year) }}
+        >
           "End the year"
           <span class="due">"+{game.takings().sum(line => line.coins).with_commas()}"</span>
         </button>
