@@ -18,3 +18,32 @@ test "a tab that has fallen behind doesn't hire from another year's applicants" 
   expect tab.texts(css(".figures dd")) == ["5 of 30", "828", "1,068"]
   expect tab.is_visible("The game had moved on in another tab, so nothing was done.")
 }
+
+// The clicks for each way to change a game.
+const changes: List<List<Text>> = [
+  ["End the year"],
+  ["Undo"],
+  ["Reed Mill", "Open a branch · 660", "Hire Shan for 660"],
+  ["Bell Hill", "Visit home · 60", "Learn from Grandmother for 60"],
+  ["Bell Hill", "Retrain · 200", "Learn from Long for 200"],
+  ["New game", "Start"],
+]
+
+test "a click only changes the game that was showing, and otherwise catches up with the saved one" {
+  set_time_limit(120s)
+  start = three_branches + [:hire(:tea_steps, 0, 0)] + years(5)
+  shown = start + [:hire(:three_bridges, 0, 1)]
+  newer = each(start, start + [:hire(:three_bridges, 1, 1)], shown + years(1))
+  for clicks in changes {
+    tab = open_after(shown)
+    for label in clicks[..clicks.size - 1] { tab.click(label) }
+    miss(tab, newer)
+    tab.click(clicks[clicks.size - 1])
+    expect tab.stored(:local, "diary") == json.encode(Diary { moves: newer })
+
+    caught_up = tab.texts(css(".figures dd, .tag"))
+    tab.reload()
+    expect tab.texts(css(".figures dd, .tag")) == caught_up
+    tab.close()
+  }
+}
