@@ -31,14 +31,34 @@ pub fn select(town: Town) {
 pub fn set_errand(next: Errand?) { @errand = next }
 
 pub fn play(move: Move) {
-  @saved.change(it => it.add(move)) catch refusal { toasts.show(refusal.message(), kind: :warning) }
+  var next = copy @saved.value
+  next.add(move) catch refusal { return toasts.show(refusal.message(), kind: :warning) }
+  save(next)
 }
 
-pub fn undo() { @saved.change(it => it.undo()) }
+pub fn undo() {
+  var next = copy @saved.value
+  next.undo()
+  save(next)
+}
 
 pub fn start_over(valley: ValleyNumber) {
-  @saved.set(Diary { valley })
+  save(Diary { valley })
   @selected = home
   @errand = none
   @games_started += 1
+}
+
+// Replaces the game that's showing, and no other. A tab that was frozen may have missed a save.
+fn save(next: Diary) {
+  shown = copy @saved.value
+  was_showing = @saved.change(newest => {
+    if newest != shown { return false }
+    newest = copy next
+    true
+  })
+
+  if not was_showing {
+    toasts.show("The game had moved on in another tab, so nothing was done.", kind: :warning)
+  }
 }

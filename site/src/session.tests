@@ -47,3 +47,14 @@ test "a click only changes the game that was showing, and otherwise catches up w
     tab.close()
   }
 }
+
+test "a game goes on while it can't be saved, and is saved whole once it can" {
+  tab = open_after(three_branches)
+  tab.set_storage_full(true)
+  for _ in 0..2 { tab.click("End the year") }
+  expect tab.texts(css(".figures dd"))[0] == "6 of 30"
+  tab.set_storage_full(false)
+  tab.click("End the year")
+  tab.reload()
+  expect tab.texts(css(".figures dd"))[0] == "7 of 30"
+}
