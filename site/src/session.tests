@@ -1,5 +1,5 @@
 import json
-import test_tabs { BrowserTab, css }
+import test_tabs { BrowserTab, css, role }
 import ./visits { open_after, three_branches, years }
 
 with test_tabs
@@ -57,4 +57,13 @@ test "a game goes on while it can't be saved, and is saved whole once it can" {
   tab.click("End the year")
   tab.reload()
   expect tab.texts(css(".figures dd"))[0] == "7 of 30"
+}
+
+const unreadable_warning =
+  "Your saved game couldn't be read, so this is a new one. Playing it will replace the old one."
+
+test "a player is told when a long game no longer replays" {
+  tab = open_after(three_branches + years(20) + [:hire(:heron_port, 0, 0)])
+  expect tab.texts(css(".figures dd")) == ["1 of 30", "200", "0"]
+  expect tab.texts(role(:alert)) == [unreadable_warning]
 }
