@@ -1,5 +1,5 @@
 import json
-import test_tabs { BrowserTab, css, role }
+import test_tabs { BrowserTab, css, open_blank_tab, role }
 import ./visits { open_after, three_branches, years }
 
 with test_tabs
@@ -66,4 +66,31 @@ test "a player is told when a long game no longer replays" {
   tab = open_after(three_branches + years(20) + [:hire(:heron_port, 0, 0)])
   expect tab.texts(css(".figures dd")) == ["1 of 30", "200", "0"]
   expect tab.texts(role(:alert)) == [unreadable_warning]
+}
+
+test "any saved text is either played or warned of, and isn't lost by looking or by playing on" {
+  whole = json.encode(Diary { moves: three_branches })
+  text = each(
+    whole,
+    "",
+    "dumplings",
+    whole.first_bytes(whole.size - 1),
+    whole.replace("45", "0"),
+    whole.replace("bell_hill", "heron_port"),
+    whole.replace("end_year", "hold_a_fair"),
+  )
+  tab = open_blank_tab()
+  tab.store(:local, "diary", text)
+  tab.visit("/")
+  tab.reload()
+  expect tab.stored(:local, "diary") == text
+  if text == whole {
+    expect tab.texts(css(".figures dd"))[0] == "4 of 30" and tab.count(role(:alert)) == 0
+    return
+  }
+
+  expect tab.texts(role(:alert)) == [unreadable_warning]
+  tab.click("End the year")
+  expect tab.count(role(:alert)) == 0
+  expect tab.stored(:local, "diary.unread") == text
 }
