@@ -12,6 +12,11 @@ import ./rules/game { Game }
 view Page() {
   <div class="game light">
     <TopBar game={session.current}/>
+    if session.is_save_unreadable {
+      <p class="alert warning" role="alert">
+        "Your saved game couldn't be read, so this is a new one. Playing it will replace the old one."
+      </p>
+    }
     <Main game={session.current} key="{session.games_started} {session.current.is_over()}"/>
     <tooltips.Tooltips/>
     <toasts.ToastList/>

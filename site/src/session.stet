@@ -15,6 +15,9 @@ pub live current: Game = @saved.value.replay() catch _ { panic("a diary is check
 
 pub live can_undo = @saved.value.can_undo()
 
+// Whether the game is a fresh one that stands in for a save which couldn't be read.
+pub live is_save_unreadable = @saved.is_unreadable
+
 pub var games_started = 0
 pub var selected: Town = home
 
