@@ -1,4 +1,4 @@
-import test_tabs { css }
+import test_tabs { css, role, wait }
 import ../visits { ming_strays, open_after, three_branches }
 
 test "each year's bar has its takings, split by flavor against the best year" with test_tabs {
@@ -16,4 +16,12 @@ test "a past year's bar keeps the flavors that were served then" with test_tabs 
   tab = open_after(ming_strays + [:end_year])
   mellow = [1, 2, 3, 5].map(year => tab.count(css("li:nth-child({year}) .bar .mellow")))
   expect mellow == [0, 0, 1, 1]
+}
+
+test "a year's takings can be read from the keyboard" with test_tabs {
+  tab = open_after(three_branches)
+  tab.click("Tea Steps")
+  tab.press_in("Open a branch · 330", "tab")
+  wait(1s)
+  expect tab.texts(role(:tooltip)) == ["Year 1: 191 coins"]
 }
