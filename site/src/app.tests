@@ -95,6 +95,13 @@ test "the rules can be read and put away" {
   expect tab.count(css("dialog")) == 0
 }
 
+test "whatever has a tooltip can be reached by Tab" {
+  tab = open_after(three_branches)
+  tab.click(each("Valley", "Family tree", "Tasting chart"))
+  expect tab.count(css("[data-tip]")) > 0
+  expect tab.count(css("[data-tip]:not(button, [tabindex='0'])")) == 0
+}
+
 test "every picture fits a phone" {
   tab = open_after(Player.hasty.play(45, year: 28).1)
   tab.resize(360, 740)
