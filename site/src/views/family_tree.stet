@@ -57,6 +57,7 @@ view Relative(game: Game, id: CookId) {
   <g
     class.retired={is_retired}
     role="img"
+    tabindex="0"
     aria-label="{lineage(game.family, id)}. {about}"
     data-tip={about}
   >

@@ -77,6 +77,7 @@ pub view TastingChart(game: Game) {
         id="taste-{id}"
         transform="translate({seats[id].point()}) scale({scale_for(earned[id], best).to_fixed(2)})"
         role="img"
+        tabindex="0"
         aria-label={about}
         data-tip={about}
       >

@@ -48,7 +48,7 @@ pub view Timeline(game: Game) {
 view Bar(year: Int, parts: [(Flavor, Int)], best: Int) {
   label = "Year {year}: {total(parts).with_commas()} coins"
 
-  <div class="bar" role="img" aria-label={label} data-tip={label}>
+  <div class="bar" role="img" tabindex="0" aria-label={label} data-tip={label}>
     for (flavor, coins) in parts key flavor {
       <i
         class={flavor.name}
