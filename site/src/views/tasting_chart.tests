@@ -54,3 +54,9 @@ test "the chart and the table follow a retraining" {
   expect tab.count(css(`.teaching[d="M0 0L171 99"]`)) == 1
   expect tab.count(css(`.teaching[d="M171 99L-213 123"]`)) == 1
 }
+
+test "the table has room for a flavor with two notes" {
+  tab = open_after(three_branches)
+  tab.click("Tasting chart")
+  expect not tab.overflows_horizontally(css("td", text: "doughy and gingery"))
+}
