@@ -1,4 +1,5 @@
-import test_tabs { css, open_tab }
+import test_tabs { css, open_tab, wait }
+import ../rules/players { Player }
 import ../visits { ming_strays, open_after, three_branches, years }
 
 with test_tabs
@@ -59,4 +60,14 @@ test "the table has room for a flavor with two notes" {
   tab = open_after(three_branches)
   tab.click("Tasting chart")
   expect not tab.overflows_horizontally(css("td", text: "doughy and gingery"))
+}
+
+test "no cell of a finished game's table is cut off, at any width" {
+  set_time_limit(120s)
+  tab = open_after(Player.hasty.play(45).1)
+  for width in [360, 700, 900, 1000, 1280, 1920] {
+    tab.resize(width, 800)
+    wait(1s)
+    expect (width, tab.overflows_horizontally(css("td"))) == (width, false)
+  }
 }
