@@ -37,7 +37,7 @@ pub view CookTable(game: Game) {
     column("name", "Cook"),
     column("town", "Branch"),
     column("teacher", "Teacher"),
-    column("flavor", "Flavor"),
+    column("flavor", "Flavor", cell_class: "wrap"),
     column("generation", "Generation"),
     column("drift", "Points astray"),
     column("earned", "Coins earned"),
