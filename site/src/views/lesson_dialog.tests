@@ -142,3 +142,14 @@ test "offers are withdrawn when another tab undoes the hire that they depend on"
   second.click("Not now")
   expect second.texts(css(".figures dd")) == ["1 of 30", "200", "0"]
 }
+
+test "a dialog that the game's end put away doesn't come back in the next game" {
+  (first, second) = (open_after(three_branches + years(26)), open_tab("/"))
+  second.click("Plum Ford")
+  second.click("Hire a successor · 60")
+  first.click("End the year")
+  expect second.count(css("dialog")) == 0
+  first.click("New game")
+  first.click("Start")
+  expect second.count(css("dialog")) == 0
+}
