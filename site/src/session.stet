@@ -24,6 +24,9 @@ pub var selected: Town = home
 // The errand whose dialog is open, for the selected town.
 pub var errand: Errand? = none
 
+// The tasting takes the dialog's place, so an errand that was left open would come back later.
+tested claim @errand is none or not @current.is_over()
+
 pub fn select(town: Town) {
   @selected = town
 
