@@ -9,7 +9,12 @@ import ./rules/towns { Town, home }
 
 pub type Errand = hire | visit_home | retrain
 
-live saved = storage.slot("diary", Diary {}, from_text: text => diary.read(text))
+live saved = storage.slot(
+  "diary",
+  Diary {},
+  from_text: text => diary.read(text),
+  on.outside_change: if @current.is_over() { @errand = none },
+)
 
 pub live current: Game = @saved.value.replay() catch _ { panic("a diary is checked as it's read") }
 
