@@ -19,6 +19,13 @@ pub fn Diary.replay(self) -> Game {
     result.valley.number == @valley and result.year == 1 + @years_ended()
   }
 
+  // No move is skipped, and none that's refused is passed over.
+  claim if succeeds {
+    Game.play.calls.size == @moves.size and Game.play never failed
+  }
+
+  claim before Game.play(_, move) { @moves.get(Game.play.calls.size) == move }
+
   var game = Game(@valley)
   for move in @moves { game.play(move) }
   game

@@ -58,6 +58,12 @@ pub type Game {
 
 pub fn Game.new(number: ValleyNumber) -> Game {
   claim result.year == 1 and result.coins == starting_coins and result.fortune() == 0
+  claim result.ledger.is_empty() and result.busy.is_empty()
+
+  // Grandmother begins alone, and cooks at home until she retires after year 20.
+  claim result.family.cooks is [only]
+    and only.person.town == :old_well
+    and only.person.last_year == 20
 
   Game { valley: Valley(number) }
 }

@@ -76,6 +76,19 @@ pub fn Hands.reproduce(self, shown: Recipe) -> Recipe {
     }
   }
 
+  // An amount that would pass a limit stops at it.
+  claim every ingredient: Ingredient {
+    if shown.amount(ingredient) * @measure(ingredient) > 300 * 100 {
+      result.amount(ingredient) == 300
+    }
+  }
+
+  claim every ingredient: Ingredient {
+    if shown.amount(ingredient) * @measure(ingredient) < 25 * 100 {
+      result.amount(ingredient) == 25
+    }
+  }
+
   // Even at the limits, a large hand never puts in less, and a small one never puts in more.
   claim every ingredient: Ingredient {
     if @measure(ingredient) >= 100 { result.amount(ingredient) >= shown.amount(ingredient) }
