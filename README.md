@@ -5,9 +5,9 @@ never wrote anything down, so each cook copies a teacher with differently sized 
 recipe drifts from branch to branch. Travelers punish that, but some towns prefer the accidents.
 
 Pick a town on the map to open a branch, send its cook home or have them retrained. Each offer
-shows the dumpling that would come of it, and what that would earn. Then end the year. After the
-last one, a tasting chart shows who made your fortune and how far they strayed. The browser saves
-the game as you go.
+shows the dumpling that would come of it, and what that would earn in a year once travelers have
+tried it. Then end the year. After the last one, a tasting chart shows who made your fortune and how
+far they strayed. The browser saves the game as you go.
 
 It's written in Stet, whose pages are experimental. It has been tried only in Chromium.
 
@@ -15,6 +15,22 @@ It's written in Stet, whose pages are experimental. It has been tried only in Ch
     stet prove          # proves the claims
     stet test           # runs the tests, some of which need Chromium
     stet release        # writes the site to site/dist
+
+## Open questions
+
+The brief doesn't settle these. Each says what the game does today.
+
+- **Should a forecast stop at the game's end?** It assumes that travelers have tried the recipe, and
+  that nobody retires. So a hire in year 30 can show +269 a year, and bring in 189.
+- **Which recipe should the tasting judge?** It takes a cook's latest recipe and teacher, and not
+  those that they earned with. One retraining in year 30 can move a cook from 5 points astray to 56.
+- **Should retraining a teacher change their pupils' recipes?** It doesn't, since nobody has taught
+  them anything new.
+- **Should branches and successors count against the fortune?** They don't, so any hire that sells a
+  plate raises the score, whatever it cost.
+- **Should a save outlast a change to prices, roads or dealing?** It's replayed by today's rules, so
+  its figures can change without a warning. If it no longer replays, the player is told.
+- **Should a new game be undoable?** It erases the old one for good, after a warning.
 
 ## The rules
 
@@ -24,16 +40,15 @@ The brief gives three.
 2. A recipe changes only through teaching and that cook's fixed measures.
 3. Diners choose by their own taste and their memory of other branches.
 
-It leaves open whether retraining a teacher changes their pupils' recipes. Here it doesn't, since
-nobody has taught them anything new. The rest was decided as follows.
+The rest was decided as follows.
 
 - **Recipes** are four amounts, each from 25% to 300% of Grandmother's. The distance between two,
   in points, is the sum of their differences.
 - **A new cook** learns from the latest cook of that branch or of one a road away, and stays for 9
   to 16 years. Nobody can be dismissed. A branch whose cook has retired earns nothing.
 - **A visit home** makes Grandmother a cook's teacher, until she retires after year 20.
-  **Retraining** is by any other working cook who isn't the pupil's descendant. Everyone has time
-  to give or take one lesson a year.
+  **Retraining** is by any working cook apart from Grandmother and the pupil's own descendants.
+  Everyone has time to give or take one lesson a year.
 - **A household** buys 20 plates a year, less one for every 3 points from its taste, and never
   fewer than none. A plate earns a coin.
 - **A traveler's** taste is halfway between the towns at the ends of their road, rounded down. They
@@ -42,6 +57,8 @@ nobody has taught them anything new. The rest was decided as follows.
   two from year 9, and four from year 23.
 - **The fortune** is all takings, less visits and retraining.
 - **A valley's number** fixes its tastes and applicants. Undo goes back to the start of the year.
+- **The end of a year** can't be undone, so a double click on its button counts once.
+- **Tabs** share one game. A tab that has missed a save catches up in place of making its move.
 
 ## What's proved
 
@@ -51,10 +68,10 @@ button makes. They hold for every call that returns.
 **Cooks and lessons**
 
 - Everyone but Grandmother has one teacher, and following teachers always ends at her. Her own
-  recipe is always the original.
+  recipe is always the original. She begins alone, and cooks at home through year 20.
 - No move removes a cook or changes their hands. Only a lesson's pupil gets a new recipe or
-  teacher, and that recipe is the teacher's, scaled by the pupil's measures to the nearest point,
-  short of the limits on an amount. It's the recipe that the move's forecast gave.
+  teacher, and that recipe is the teacher's, scaled by the pupil's measures to the nearest point
+  and kept from 25% to 300%. It's the recipe that the move's forecast gave.
 - A move is allowed exactly when the rules above allow it and the purse covers its price. So a
   retired cook retrains nobody. A refused move changes nothing.
 - Nobody gives or takes two lessons in a year, and a lesson takes nobody else's time.
@@ -83,20 +100,21 @@ button makes. They hold for every call that returns.
 
 **Saving**
 
-- Saved text is only accepted if the rules allow all of its moves. A move is written down exactly
-  when it's allowed. Undo drops just the last move, and never the end of a year.
+- Saved text is only accepted if all of its moves can be played, in order. A move is written down
+  exactly when it's allowed. Undo drops just the last move, and never the end of a year.
 - Making a move or replaying a save never panics, unless following a line of teachers runs out of
   stack.
 
 ## What's only tested
 
-- **What the claims take as given:** prices, the starting coins, the roads, the limits on an amount,
-  where each rank begins, which name an accident gets, and how a valley's tastes and applicants are
-  dealt and looked up. A finished game is kept as saved text, and has to replay to the same fortune.
+- **What the claims take as given:** prices, the starting coins, the roads, where each rank begins,
+  which name an accident gets, and how a valley's tastes and applicants are dealt and looked up. A
+  finished game is kept as saved text, and has to replay to the same fortune.
 - **The rest of the rules:** the reason that a refusal gives, the coins in a forecast, the honors'
   titles and the figures beside them, namesakes, the news, and that a good save is read back.
 - **The page:** its storage, its controls and all that's drawn. Page tests read figures and drawings
-  back against answers worked out by hand, and one plays a whole game.
+  back against answers worked out by hand, and one plays a whole game. Others press each button
+  twice, play from a tab that has fallen behind, and open damaged saves.
 
 Random games are also compared with a plain model of the diners. Outside of moves and replays, an
 index or a sum that isn't proved safe is checked at run time, so it isn't proved that the page never
@@ -107,8 +125,8 @@ panics.
 site/src/rules has the rules, with no vars or views. Begin at family.stet, diner.stet and game.stet.
 rulebook.stet states them again for game.stet's claims, and has to stay apart from the code.
 site/src/session.stet has the state, and site/src/views draws it. A saved game is a list of moves
-that's replayed, so a change to prices or to how valleys are dealt changes saved games too. One
-that no longer replays gives way to a fresh game.
+that's replayed. One that can't be read gives way to a fresh game, with a warning, and the first
+move in that copies the old text to "diary.unread" in the browser's storage.
 
 The page uses Stet's look (always light), dialog, tabs, toasts, tooltips, icons and data_table. It
 leaves out these parts.
