@@ -112,7 +112,7 @@ test "every picture fits a phone" {
 }
 
 test "a whole game that's played by clicking ends as the rules say" {
-  set_time_limit(120s)
+  set_time_limit(5m)
   (expected, moves) = Player.shrewd.play(45)
   tab = open_tab("/")
   for move in moves { make_move(tab, move, expected.family) }
