@@ -16,22 +16,6 @@ It's written in Stet, whose pages are experimental. It has been tried only in Ch
     stet test           # runs the tests, some of which need Chromium
     stet release        # writes the site to site/dist
 
-## Open questions
-
-The brief doesn't settle these. Each says what the game does today.
-
-- **Should a forecast stop at the game's end?** It assumes that travelers have tried the recipe, and
-  that nobody retires. So a hire in year 30 can show +269 a year, and bring in 189.
-- **Which recipe should the tasting judge?** It takes a cook's latest recipe and teacher, and not
-  those that they earned with. One retraining in year 30 can move a cook from 5 points astray to 56.
-- **Should retraining a teacher change their pupils' recipes?** It doesn't, since nobody has taught
-  them anything new.
-- **Should branches and successors count against the fortune?** They don't, so any hire that sells a
-  plate raises the score, whatever it cost.
-- **Should a save outlast a change to prices, roads or dealing?** It's replayed by today's rules, so
-  its figures can change without a warning. If it no longer replays, the player is told.
-- **Should a new game be undoable?** It erases the old one for good, after a warning.
-
 ## The rules
 
 The brief gives three.
@@ -48,16 +32,26 @@ The rest was decided as follows.
   to 16 years. Nobody can be dismissed. A branch whose cook has retired earns nothing.
 - **A visit home** makes Grandmother a cook's teacher, until she retires after year 20.
   **Retraining** is by any working cook apart from Grandmother and the pupil's own descendants.
-  Everyone has time to give or take one lesson a year.
+  Everyone has time to give or take one lesson a year. Retraining a teacher, or sending them home,
+  leaves their pupils' recipes alone.
+- **Prices.** The purse starts with 200 coins. A new branch costs 22 for each household in its town,
+  times the number of branches that the chain has, counting Old Well and any that are shuttered. A
+  successor costs 60, a visit home 30 for each road on the shortest way to Old Well, and
+  retraining 200.
 - **A household** buys 20 plates a year, less one for every 3 points from its taste, and never
   fewer than none. A plate earns a coin.
 - **A traveler's** taste is halfway between the towns at the ends of their road, rounded down. They
   buy 23 plates, less one for every 3 points from that taste and one for every 7 points from last
   year's dumpling at the other end, and never fewer than none. One goes each way along a road, then
   two from year 9, and four from year 23.
-- **The fortune** is all takings, less visits and retraining.
+- **The fortune** is all takings, less visits and retraining. Branches and successors don't count
+  against it.
+- **The tasting** judges a cook's latest recipe and teacher, whichever ones they earned with.
 - **A valley's number** fixes its tastes and applicants. Undo goes back to the start of the year.
 - **The end of a year** can't be undone, so a double click on its button counts once.
+- **A new game** erases the old one after a warning, and can't be undone.
+- **A save outlasts every change.** Whatever loads today must always replay to the same cooks,
+  ledger, purse and fortune. So the prices, the roads and how valleys are dealt are fixed.
 - **Tabs** share one game. A tab that has missed a save catches up in place of making its move.
 
 ## What's proved
