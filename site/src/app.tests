@@ -15,6 +15,19 @@ test "ending the year pays what its button promised, and the game outlasts a rel
   expect tab.texts(css(".figures dd")) == ["2 of 30", "300", "100"]
 }
 
+test "a save from another valley has the applicants and the ending that it always had" {
+  (valley, applicants, purse, fortune) = each(
+    (7, ["Shan", "Yi", "Jie"], "2,436", "2,368"),
+    (9999, ["Rong", "Fang", "Ning"], "2,970", "2,902"),
+  )
+  tab = open_after([], valley: valley)
+  open_errand(tab, :plum_ford, "first")
+  expect tab.texts(css(".offer button")) == applicants.map(name => "Hire {name} for 132")
+
+  ended = open_after([:hire(:plum_ford, 0, 0)] + years(30), valley: valley)
+  expect ended.texts(css(".figures dd")) == ["30 of 30", purse, fortune]
+}
+
 test "two tabs play the same game" {
   (first, second) = (open_tab("/"), open_tab("/"))
   first.click("End the year")

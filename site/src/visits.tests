@@ -3,10 +3,11 @@ import json
 import test_tabs { BrowserTab, open_blank_tab }
 import ./rules/diary { Diary }
 import ./rules/moves { Move }
+import ./rules/valley { ValleyNumber }
 
-pub fn open_after(moves: List<Move>) -> BrowserTab {
+pub fn open_after(moves: List<Move>, valley: ValleyNumber = 45) -> BrowserTab {
   tab = open_blank_tab()
-  tab.store(:local, "diary", json.encode(Diary { moves }))
+  tab.store(:local, "diary", json.encode(Diary { valley, moves }))
   tab.visit("/")
   tab
 }
