@@ -1,4 +1,3 @@
-import random
 import ./players
 import ./towns { home }
 
@@ -178,12 +177,6 @@ fn gap(a: [Int], b: [Int]) -> Int { [0, 1, 2, 3].sum(i => (a[i] - b[i]).abs()) }
 
 test "the ledger of a random game matches a plain model" {
   set_time_limit(120s)
-  number = each(1..=12)
-  var game = Game(number), rng = random.new(number)
-  while not game.is_over() {
-    lesson = if rng.chance(0.55) { rng.choice(players.allowed_lessons(game)) } else { none }
-    game.play(lesson else Move.end_year)
-  }
-
+  game = players.play_at_random(each(1..=12)).0
   for line in game.ledger { expect line.coins == model_takings(game, line) }
 }

@@ -1,4 +1,5 @@
 // Simple players, for tests that need a whole game.
+import random
 import ./forecast { forecast }
 import ./game { Game, last_year }
 import ./moves { Move }
@@ -51,6 +52,19 @@ pub fn Player.play(self, valley: ValleyNumber, year: Int = 31) -> (Game, List<Mo
   var game = Game(valley), made = List<Move>()
   while game.year < year {
     move = @choose(game) else Move.end_year
+    game.play(move) catch refusal { panic("{refusal.message()}") }
+    made.push(move)
+  }
+
+  (game, made)
+}
+
+// A whole game of allowed moves that are drawn at random, the same ones for a valley each time.
+pub fn play_at_random(valley: ValleyNumber) -> (Game, List<Move>) {
+  var game = Game(valley), made = List<Move>(), rng = random.new(valley)
+  while not game.is_over() {
+    lesson = if rng.chance(0.55) { rng.choice(allowed_lessons(game)) } else { none }
+    move = lesson else Move.end_year
     game.play(move) catch refusal { panic("{refusal.message()}") }
     made.push(move)
   }
