@@ -35,3 +35,20 @@ pub const ming_strays: List<Move> = [
 ]
 
 pub fn years(count: Size) -> List<Move> { List.filled(count, Move.end_year) }
+
+const finished_game: [u8] = embed "rules/finished_game.json"
+
+// The recorded game, played until this year begins.
+pub fn recorded_until(year: Int) -> List<Move> {
+  moves_until(json.decode<Diary>(finished_game).moves, year)
+}
+
+pub fn moves_until(moves: [Move], year: Int) -> List<Move> {
+  var made = List<Move>()
+  for move in moves {
+    if made.count(it => it == :end_year) == year - 1 { break }
+    made.push(move)
+  }
+
+  made
+}

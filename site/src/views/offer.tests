@@ -1,0 +1,56 @@
+import test_tabs { BrowserTab, css }
+import ../visits { open_after, recorded_until, three_branches, years }
+
+with test_tabs
+
+// `errand` is how its button begins, which is followed by a price.
+fn open_offers(tab: BrowserTab, town: Town, errand: Str) {
+  tab.press_in(css("#town-{town.name}"), "enter")
+  labels = tab.texts(css(".errands button"))
+  tab.click(labels.first_where(label => label.starts_with(errand)) else panic("no {errand} button"))
+}
+
+// The first word of each card's heading.
+fn names(tab: BrowserTab) -> List<Text> { tab.texts(css(".offer h3")).map(it => it.cut(' ').0) }
+
+test "a lesson that earns more each year is only green if it repays its price" {
+  tab = open_after(recorded_until(14))
+  (town, color, worth, yearly) = each(
+    (Town.tea_steps, "loss", "Worth −187", "+13 a year"),
+    (Town.pine_fort, "gain", "Worth +190", "+26 a year"),
+  )
+  open_offers(tab, town, "Retrain")
+  card = ".offer:nth-child({(names(tab).find("Fei") else panic("Fei should offer")) + 1})"
+  expect tab.texts(css("{card} .forecast > *"))[..2] == [worth, yearly]
+  expect tab.texts(css("{card} .{color}")) == [worth]
+  expect tab.count(css("{card} :is(.gain, .loss)")) == 1
+  expect tab.has_text(css("dialog"), "It assumes that you make no later moves.")
+}
+
+test "a visit home that has to wait shows its worth as if it were allowed" {
+  tab = open_after(three_branches[..4])
+  open_offers(tab, :bell_hill, "Visit home")
+  expect tab.texts(css(".forecast strong, .refusal"))
+    == ["Worth +100", "Min is busy until next year."]
+}
+
+test "a visit home changes the final fortune by its worth" {
+  expect open_after(three_branches + years(27)).texts(css(".total dd")) == ["5,784"]
+  (town, worth, fortune) =
+    each((Town.bell_hill, "Worth +83", "5,867"), (Town.plum_ford, "Worth −30", "5,754"))
+  tab = open_after(three_branches)
+  open_offers(tab, town, "Visit home")
+  expect tab.texts(css(".forecast strong")) == [worth]
+  tab.close()
+
+  ended = open_after(three_branches + [:visit_home(town)] + years(27))
+  expect ended.texts(css(".total dd")) == [fortune]
+}
+
+test "retrainings go by worth, and not by their yearly figures" {
+  tab = open_after(recorded_until(20))
+  open_offers(tab, :tea_steps, "Retrain")
+  expect names(tab) == ["Lei", "Gang", "Ting", "Cai", "Hong", "Ling", "Jie"]
+  expect tab.texts(css(".forecast strong"))
+    == [157, 219, 305, 317, 322, 332, 386].map(loss => "Worth −{loss}")
+}
