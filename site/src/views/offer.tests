@@ -1,4 +1,5 @@
 import test_tabs { BrowserTab, css }
+import ../rules/players { Player }
 import ../visits { open_after, recorded_until, three_branches, years }
 
 with test_tabs
@@ -53,4 +54,51 @@ test "retrainings go by worth, and not by their yearly figures" {
   expect names(tab) == ["Lei", "Gang", "Ting", "Cai", "Hong", "Ling", "Jie"]
   expect tab.texts(css(".forecast strong"))
     == [157, 219, 305, 317, 322, 332, 386].map(loss => "Worth −{loss}")
+}
+
+fn fortune_after(take game: Game, moves: [Move]) -> Int {
+  for move in moves { game.play(move) }
+  while not game.is_over() { game.play(:end_year) }
+  game.fortune()
+}
+
+// These years lead up to each new era, to Grandmother's retirement and to the end.
+test "every lesson's card leads with what it does to the final fortune, and the best comes first" {
+  set_time_limit(120s)
+  (valley, year) = each((45, 8), (7, 20), (300, 22), (9999, 30))
+  (game, made) = Player.hasty.play(valley, year: year)
+  without = fortune_after(game, [])
+  tab = open_after(made, valley: valley)
+  var cards = 0
+  for town in [Town.plum_ford, :reed_mill, :lantern_city] {
+    for (errand, lessons) in [
+      ("Visit home", [Move.visit_home(town)].filter(move => game.refusal(move) is none)),
+      ("Retrain", game.retrainings(town)),
+    ] {
+      if lessons.is_empty() { continue }
+      open_offers(tab, town, errand)
+      worths = tab.texts(css(".offer button"))
+        .map(label => fortune_after(game, [lesson_for(game, lessons, label)]) - without)
+      expect tab.texts(css(".forecast > :first-child")) == in_words(worths)
+      expect tab.texts(css(".offer .gain")) == in_words(worths.filter(worth => worth > 0))
+      expect tab.texts(css(".offer .loss")) == in_words(worths.filter(worth => worth < 0))
+      expect worths.size == lessons.size and worths == worths.sorted().reversed()
+      cards += lessons.size
+      tab.press("escape")
+    }
+  }
+
+  expect cards >= 3
+}
+
+fn in_words(worths: [Int]) -> List<Text> { worths.map(worth => "Worth {signed(worth)}") }
+
+fn lesson_for(game: Game, lessons: [Move], label: Str) -> Move {
+  for move in lessons {
+    if move.teacher() is some(id) and label.starts_with("Learn from {game.family.name(id)} for") {
+      return move
+    }
+  }
+
+  panic("{label} isn't on offer")
 }
