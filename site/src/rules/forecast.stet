@@ -40,6 +40,18 @@ pub fn forecast(game: Game, move: Move) -> Forecast? {
   }
 }
 
+// The best worth comes first. Ties go by the yearly figure, and then by the teacher's town.
+pub fn ranked_retrainings(game: Game, town: Town) -> List<Move> {
+  // A worth plays out the game, so each is only found once.
+  ranks = game.retrainings(town).map(move => {
+    worth = game.worth(move) else panic("a retraining that's on offer has a worth")
+    yearly = forecast(game, move) else panic("a retraining that's on offer has a forecast")
+    (move, (-worth, -yearly.gain()))
+  })
+
+  ranks.sorted_by(((_, rank)) => rank).map(((move, _)) => move)
+}
+
 // Nothing calls this. It claims that whoever pays for an offer gets the dumpling that it showed.
 pub fn offer_is_honored(take game: Game, move: Move) -> Bool {
   claim result

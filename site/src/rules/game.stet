@@ -6,6 +6,7 @@ import ./recipe { Recipe }
 import ./towns { Town }
 import ./valley { Valley, ValleyNumber }
 
+part outlook
 part rulebook
 part proofs/game
 
@@ -296,6 +297,12 @@ pub fn Game.play(edit self, move: Move) {
   @coins -= price
   @spent += price
   if move is :visit_home(_) | :retrain(_, _) { @tuition += price }
+  @carry_out(move)
+}
+
+// All of a move apart from paying for it.
+fn Game.carry_out(edit self, move: Move) {
+  proved require @refusal(move) is none | some(:too_poor(_))
 
   match move {
     :hire(town, applicant, teacher) => @hire(town, applicant, teacher)

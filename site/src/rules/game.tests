@@ -154,16 +154,15 @@ test "nothing can be done after thirty years" (move: Move) {
 }
 
 // The diners' rules as README.md gives them, written apart from the code that's being checked.
-fn model_takings(game: Game, line: Takings) -> Int {
+fn model_takings(land: Valley, ledger: [Takings], line: Takings) -> Int {
   served = amounts(line.served)
-  var coins =
-    game.valley.households(line.town).sum(taste => max(0, 20 - gap(amounts(taste), served) / 3))
+  var coins = land.households(line.town).sum(taste => max(0, 20 - gap(amounts(taste), served) / 3))
   travelers = if line.year >= 23 { 4 } else if line.year >= 9 { 2 } else { 1 }
-  for other in game.ledger {
+  for other in ledger {
     is_neighbor =
       towns.roads.has((other.town, line.town)) or towns.roads.has((line.town, other.town))
     if other.year != line.year - 1 or not is_neighbor { continue }
-    (here, there) = (amounts(game.valley.taste(line.town)), amounts(game.valley.taste(other.town)))
+    (here, there) = (amounts(land.taste(line.town)), amounts(land.taste(other.town)))
     taste = List.filled_by(4, i => (here[i] + there[i]) / 2)
     coins += travelers
       * max(0, 23 - gap(taste, served) / 3 - gap(amounts(other.served), served) / 7)
@@ -178,5 +177,78 @@ fn gap(a: [Int], b: [Int]) -> Int { [0, 1, 2, 3].sum(i => (a[i] - b[i]).abs()) }
 test "the ledger of a random game matches a plain model" {
   set_time_limit(120s)
   game = players.play_at_random(each(1..=12)).0
-  for line in game.ledger { expect line.coins == model_takings(game, line) }
+  for line in game.ledger {
+    expect line.coins == model_takings(game.valley, game.ledger, line)
+  }
+}
+
+// Each year's takings from now to the end, if the cooks make these recipes until they retire.
+fn model_years(game: Game, recipes: [Recipe]) -> List<Int> {
+  var lines = game.ledger.filter(line => line.year == game.year - 1), totals = List<Int>()
+  for year in game.year..=30 {
+    year_before = replace(edit lines, [])
+    for id, cook in game.family.cooks {
+      if cook.person.last_year < year { continue }
+      line = Takings { year, town: cook.person.town, cook: id, served: recipes[id], coins: 0 }
+      lines.push(Takings { ..line, coins: model_takings(game.valley, year_before, line) })
+    }
+
+    totals.push(lines.sum(line => line.coins))
+  }
+
+  totals
+}
+
+// Each town's visit home and retrainings, with any that only wait on coins or on somebody's time.
+fn lessons_on_offer(game: Game) -> List<(CookId, Move)> {
+  var lessons = List<(CookId, Move)>()
+  for town in Town.all {
+    pupil = game.working_cook(town) else continue
+    for move in game.retrainings(town) + [Move.visit_home(town)] {
+      if game.is_conceivable(move) { lessons.push((pupil, move)) }
+    }
+  }
+
+  lessons
+}
+
+// Four random games, as they stood before each move.
+fn moments_of_random_games() -> List<Game> {
+  var moments = List<Game>()
+  for number in 1..=4 {
+    var game = Game(number)
+    for move in players.play_at_random(number).1 {
+      moments.push(game)
+      game.play(move)
+    }
+  }
+
+  moments
+}
+
+test "every lesson's worth in a random game matches a plain model, even if it has to wait" {
+  set_time_limit(120s)
+  var refusals = List<Refusal?>()
+  for game in moments_of_random_games() {
+    recipes = game.family.cooks.map(cook => cook.recipe())
+    without = model_years(game, recipes).sum()
+    for (pupil, move) in lessons_on_offer(game) {
+      var taught = copy recipes
+      teacher = move.teacher() else panic("a lesson has a teacher")
+      taught[pupil] = game.family.cooks[pupil].person.hands.reproduce(recipes[teacher])
+      expect game.worth(move) == model_years(game, taught).sum() - without - game.price(move)
+      refusals.push(game.refusal(move))
+    }
+  }
+
+  expect refusals.has(none)
+  expect refusals.any(it => it is some(:busy(_))) and refusals.any(it => it is some(:too_poor(_)))
+}
+
+test "a hire has no worth, and nor has a lesson that waiting wouldn't allow" {
+  var game = small_chain()
+  expect game.worth(:hire(:reed_mill, 0, grandmother)) is none
+  expect game.worth(:retrain(:plum_ford, 2)) is none
+  game.wait_until(21)
+  expect game.worth(:visit_home(:tea_steps)) is none
 }

@@ -2,6 +2,7 @@
 .lesson.single { width: min(26rem, 100vw - 1rem); }
 h2 { font-size: 1.5rem; outline: none; }
 h2 + .note { margin: 0.2rem 0 0.8rem; }
+.terms { margin-bottom: 0.6rem; }
 .offers { display: grid; grid-template-columns: repeat(auto-fill, minmax(14.5rem, 1fr)); gap: 0.75rem; }
 .teachers { display: flex; flex-wrap: wrap; align-items: center; gap: 0.5rem; }
 .teachers button { background: var(--sheet); }

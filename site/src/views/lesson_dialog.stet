@@ -2,7 +2,7 @@
 import widgets/dialog
 import ../rules/family { CookId }
 import ../rules/flavor { flavor_of }
-import ../rules/forecast { forecast }
+import ../rules/forecast { ranked_retrainings }
 import ../rules/game { Game }
 import ../rules/moves { Move }
 import ../rules/towns { Town }
@@ -35,7 +35,9 @@ pub view LessonDialog(game: Game, town: Town, errand: Errand, on.close) {
     } else if game.working_cook(town) is some(id) {
       pupil = game.family.cooks[id].person
       <p class="terms">
-        "{pupil.name} stays {tenure(pupil)}. The price comes out of your fortune too."
+        "{pupil.name} stays {tenure(pupil)}. "
+        "Worth is the change in your final fortune, after the price. "
+        "It assumes that you make no later moves."
       </p>
     }
     <div class="offers">
@@ -45,7 +47,7 @@ pub view LessonDialog(game: Game, town: Town, errand: Errand, on.close) {
     </div>
     <footer>
       <p class="note">
-        "Forecasts are for the whole chain, on today's roads, once travelers have tried the recipe."
+        "Yearly figures are for the whole chain, on today's roads, once travelers have tried the recipe."
       </p>
       <button on.click={on.close()}>"Not now"</button>
     </footer>
@@ -72,7 +74,7 @@ fn offers(game: Game, town: Town, errand: Errand, teacher: CookId?) -> List<Move
       List.filled_by(applicants_per_town, number => Move.hire(town, number, id))
     :hire => []
     :visit_home => [:visit_home(town)]
-    :retrain => game.retrainings(town).sorted_by(move => -(forecast(game, move)?.gain() else 0))
+    :retrain => ranked_retrainings(game, town)
   }
 }
 

@@ -45,7 +45,8 @@ test "a visit home takes out the teacher's drift, and leaves the cook's own" {
   tab.click("Bell Hill")
   tab.click("Visit home · 60")
   expect tab.has_text(css(".terms"), "Min stays through year 14.")
-  expect tab.texts(css(".forecast > *")) == ["+17 a year", "+24 from locals, −7 from travelers"]
+  expect tab.texts(css(".forecast > *"))
+    == ["Worth +83", "+17 a year", "+24 from locals, −7 from travelers"]
   tab.click("Learn from Grandmother for 60")
   expect tab.texts(css(".bars b")) == ["+23", "−3", "0", "−1"]
   expect tab.is_visible("Grandmother → Min")
@@ -96,9 +97,9 @@ test "the best teacher for a retraining comes first" {
   tab = open_after(three_branches + [:hire(:tea_steps, 0, 0), :end_year])
   tab.click("Tea Steps")
   tab.click("Retrain · 200")
-  gains = tab.texts(css(".forecast strong"))
-    .filter_map(text => text.cut(' ').0.replace("−", "-").to_int())
-  expect gains.size == 2 and gains[0] > gains[1]
+  worths = tab.texts(css(".forecast strong"))
+    .filter_map(text => text.replace("Worth ", "").replace("−", "-").to_int())
+  expect worths.size == 2 and worths[0] > worths[1]
 }
 
 test "hiring starts with a teacher who is free" {

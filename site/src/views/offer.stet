@@ -34,9 +34,12 @@ pub view Offer(game: Game, town: Town, move: Move, on.accept) {
     <p class="outcome">{describe(outcome.recipe)}</p>
     <RecipeBars recipe={outcome.recipe} taste={game.valley.taste(town)}/>
     <p class="forecast">
-      <strong class.gain={outcome.gain() > 0} class.loss={outcome.gain() < 0}>
-        "{signed(outcome.gain())} a year"
-      </strong>
+      if move is :hire(_, _, _) {
+        <Lead change={outcome.gain()}>"{signed(outcome.gain())} a year"</Lead>
+      } else {
+        if game.worth(move) is some(worth) { <Lead change={worth}>"Worth {signed(worth)}"</Lead> }
+        <span>"{signed(outcome.gain())} a year"</span>
+      }
       <span class="note">
         "{signed(outcome.from_locals)} from locals, {signed(outcome.from_travelers)} from travelers"
       </span>
@@ -46,4 +49,9 @@ pub view Offer(game: Game, town: Town, move: Move, on.accept) {
     </button>
     if refusal is some(reason) { <p class="note refusal">{reason.message()}</p> }
   </article>
+}
+
+// A card's leading figure, which is the only one in color.
+view Lead(change: Int, children: view()) {
+  <strong class.gain={change > 0} class.loss={change < 0}>children()</strong>
 }

@@ -48,6 +48,13 @@ test "a visit home changes the final fortune by its worth" {
   expect ended.texts(css(".total dd")) == [fortune]
 }
 
+test "a lesson that just repays its price is neither green nor red" {
+  tab = open_after([:hire(:plum_ford, 1, 0)] + years(5) + [:hire(:bell_hill, 0, 1)] + years(3))
+  open_offers(tab, :bell_hill, "Visit home")
+  expect tab.texts(css(".forecast strong")) == ["Worth 0"]
+  expect tab.count(css(".offer :is(.gain, .loss)")) == 0
+}
+
 test "retrainings go by worth, and not by their yearly figures" {
   tab = open_after(recorded_until(20))
   open_offers(tab, :tea_steps, "Retrain")
