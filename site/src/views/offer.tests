@@ -63,6 +63,34 @@ test "retrainings go by worth, and not by their yearly figures" {
     == [157, 219, 305, 317, 322, 332, 386].map(loss => "Worth −{loss}")
 }
 
+test "a hire shows what it brings this year, beside its yearly figure" {
+  tab = open_after([])
+  open_offers(tab, :plum_ford, "Open a branch")
+  expect names(tab) == ["Ming", "Dai", "Kai"]
+  expect tab.texts(css(".forecast > :not(.note)")) == [
+    "+74 a year", "+43 this year", "+129 a year", "+91 this year", "+54 a year", "+28 this year",
+  ]
+  expect tab.texts(css(".due")) == ["+100"]
+  tab.click("Hire Dai for 132")
+  expect tab.texts(css(".due")) == ["+191"]
+}
+
+test "a hire in the last year shows what it really brings" {
+  tab = open_after(recorded_until(30))
+  open_offers(tab, :heron_port, "Hire a successor")
+  tab.click("Taught by Kai")
+  expect tab.texts(css(".offer button"))
+    == ["Long II", "Song II", "Bo"].map(it => "Hire {it} for 60")
+  expect this_years(tab) == ["+221 this year", "+189 this year", "+215 this year"]
+  expect tab.texts(css(".due")) == ["+2,578"]
+  tab.click("Hire Long II for 60")
+  expect tab.texts(css(".due")) == ["+2,799"]
+}
+
+fn this_years(tab: BrowserTab) -> List<Text> {
+  tab.texts(css(".forecast > *")).filter(figure => figure.ends_with(" this year"))
+}
+
 fn fortune_after(take game: Game, moves: [Move]) -> Int {
   for move in moves { game.play(move) }
   while not game.is_over() { game.play(:end_year) }
