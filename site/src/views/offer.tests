@@ -1,5 +1,6 @@
+import random
 import test_tabs { BrowserTab, css }
-import ../rules/players { Player }
+import ../rules/players { Player, allowed_lessons }
 import ../visits { open_after, recorded_until, three_branches, years }
 
 with test_tabs
@@ -136,4 +137,33 @@ fn lesson_for(game: Game, lessons: [Move], label: Str) -> Move {
   }
 
   panic("{label} isn't on offer")
+}
+
+fn due(tab: BrowserTab) -> Int {
+  tab.texts(css(".due"))[0].replace(",", "").to_int() else panic("End the year shows a number")
+}
+
+// These have new branches and successors, in each era, and hires that follow another in their year.
+test "whoever is hired, End the year changes by what their card showed" {
+  set_time_limit(120s)
+  (valley, year) = each((45, 1), (7, 9), (300, 23), (9999, 30))
+  var game = Player.hasty.play(valley, year: year).0, rng = random.new(valley), hired = 0
+  tab = open_after(Player.hasty.play(valley, year: year).1, valley: valley)
+  while hired < 3 {
+    hires = allowed_lessons(game).filter(move => move is :hire(_, _, _))
+    some(:hire(town, applicant, teacher)) = rng.choice(hires) else break
+    open_offers(
+      tab,
+      town,
+      if game.is_shuttered(town) { "Hire a successor" } else { "Open a branch" },
+    )
+    tab.click("Taught by {game.family.name(teacher)}")
+    (shown, before) = (this_years(tab).get(applicant), due(tab))
+    tab.click(css(".offer:nth-child({applicant + 1}) button"))
+    expect shown == "{signed(due(tab) - before)} this year"
+    game.play(:hire(town, applicant, teacher))
+    hired += 1
+  }
+
+  expect hired > 0
 }
