@@ -49,8 +49,10 @@ The rest was decided as follows.
 - **A lesson's worth** leads the card of a visit home or a retraining. It's the final fortune if you
   take the lesson and then only end the years, less the final fortune if you only end the years.
   Retrainings go by worth, highest first, and ties by their yearly figures and then by town.
+- **A hire's card** has no worth. Beside its yearly figure, it shows what it adds to this year's
+  takings for the whole chain.
 - **An offer that waits** on coins or on somebody's time shows its figures as if it were allowed.
-  One that another tab has made impossible shows no worth.
+  One that another tab has made impossible shows neither a worth nor a figure for this year.
 - **The tasting** judges a cook's latest recipe and teacher, whichever ones they earned with.
 - **A valley's number** fixes its tastes and applicants. Undo goes back to the start of the year.
 - **The end of a year** can't be undone, so a double click on its button counts once.

@@ -377,6 +377,9 @@ pub fn Game.takings(self) -> List<Takings> {
   lines
 }
 
+// What the whole chain will take if the year ends now.
+pub fn Game.due(self) -> Int { @takings().sum(line => line.coins) }
+
 fn Game.end_year(edit self) {
   require not @is_over()
 

@@ -245,6 +245,27 @@ test "every lesson's worth in a random game matches a plain model, even if it ha
   expect refusals.any(it => it is some(:busy(_))) and refusals.any(it => it is some(:too_poor(_)))
 }
 
+test "what every hire in a random game brings this year matches the model, even if it has to wait" {
+  set_time_limit(120s)
+  var refusals = List<Refusal?>()
+  for game in moments_of_random_games() {
+    for town in Town.all.filter(it => game.working_cook(it) is none) {
+      for teacher in game.local_teachers(town) {
+        for number, pupil in game.applicants(town) {
+          served = pupil.hands.reproduce(game.family.cooks[teacher].recipe())
+          line = Takings { year: game.year, town, cook: game.family.cooks.size, served, coins: 0 }
+          move = Move.hire(town, number, teacher)
+          expect game.brings_this_year(move) == model_takings(game.valley, game.ledger, line)
+          refusals.push(game.refusal(move))
+        }
+      }
+    }
+  }
+
+  expect refusals.has(none)
+  expect refusals.any(it => it is some(:busy(_))) and refusals.any(it => it is some(:too_poor(_)))
+}
+
 test "a hire has no worth, and nor has a lesson that waiting wouldn't allow" {
   var game = small_chain()
   expect game.worth(:hire(:reed_mill, 0, grandmother)) is none

@@ -9,6 +9,14 @@ pub fn Game.worth(self, move: Move) -> Int? {
   taught.final_fortune() - @price(move) - @final_fortune()
 }
 
+// What a hire adds to this year's takings. It's none for other moves, and for a hire that needs
+// more than coins or somebody's time.
+pub fn Game.brings_this_year(self, move: Move) -> Int? {
+  if move is not :hire(_, _, _) { return none }
+  hired = try @supposing(move)
+  hired.due() - @due()
+}
+
 // The game after a move, if that were free and nobody were busy.
 fn Game.supposing(self, move: Move) -> Game? {
   if not @is_conceivable(move) { return none }

@@ -36,6 +36,7 @@ pub view Offer(game: Game, town: Town, move: Move, on.accept) {
     <p class="forecast">
       if move is :hire(_, _, _) {
         <Lead change={outcome.gain()}>"{signed(outcome.gain())} a year"</Lead>
+        if game.brings_this_year(move) is some(coins) { <span>"{signed(coins)} this year"</span> }
       } else {
         if game.worth(move) is some(worth) { <Lead change={worth}>"Worth {signed(worth)}"</Lead> }
         <span>"{signed(outcome.gain())} a year"</span>

@@ -1,5 +1,6 @@
 import random
 import test_tabs { BrowserTab, css }
+import ../rules/diary { Diary }
 import ../rules/players { Player, allowed_lessons }
 import ../visits { open_after, recorded_until, three_branches, years }
 
@@ -76,6 +77,18 @@ test "a hire shows what it brings this year, beside its yearly figure" {
   expect tab.texts(css(".due")) == ["+191"]
 }
 
+test "a hire that has to wait shows its figures as if it were allowed" {
+  (played, refusal) = each((1, "Dai is busy until next year."), (2, "You need 49 more coins."))
+  tab = open_after(three_branches[..played])
+  open_offers(tab, :bell_hill, "Open a branch")
+  expect tab.texts(css(".refusal"))[0] == refusal
+  game = Diary { moves: three_branches[..played] }.replay()
+  brought =
+    [0, 1, 2].filter_map(applicant => game.brings_this_year(:hire(:bell_hill, applicant, 1)))
+  expect brought.size == 3 and this_years(tab) == brought.map(coins => "{signed(coins)} this year")
+  expect not tab.has_text(css("dialog"), "Worth")
+}
+
 test "a hire in the last year shows what it really brings" {
   tab = open_after(recorded_until(30))
   open_offers(tab, :heron_port, "Hire a successor")
@@ -147,8 +160,12 @@ fn due(tab: BrowserTab) -> Int {
 test "whoever is hired, End the year changes by what their card showed" {
   set_time_limit(120s)
   (valley, year) = each((45, 1), (7, 9), (300, 23), (9999, 30))
-  var game = Player.hasty.play(valley, year: year).0, rng = random.new(valley), hired = 0
-  tab = open_after(Player.hasty.play(valley, year: year).1, valley: valley)
+
+  // Some idle years fill the purse, and leave stoves empty.
+  idle = min(3, year - 1)
+  made = Player.hasty.play(valley, year: year - idle).1 + years(idle)
+  var game = Diary { valley, moves: made }.replay(), rng = random.new(valley), hired = 0
+  tab = open_after(made, valley: valley)
   while hired < 3 {
     hires = allowed_lessons(game).filter(move => move is :hire(_, _, _))
     some(:hire(town, applicant, teacher)) = rng.choice(hires) else break

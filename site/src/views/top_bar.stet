@@ -50,7 +50,7 @@ pub view TopBar(game: Game) {
           on.click={if event.click_count != 2 { session.play(:end_year) }}
         >
           "End the year"
-          <span class="due">"+{game.takings().sum(line => line.coins).with_commas()}"</span>
+          <span class="due">"+{game.due().with_commas()}"</span>
         </button>
       </div>
     }
