@@ -101,6 +101,18 @@ test "a hire in the last year shows what it really brings" {
   expect tab.texts(css(".due")) == ["+2,799"]
 }
 
+test "the last year's hire and refusal don't speak of a next one" {
+  tab = open_after(recorded_until(30))
+  open_offers(tab, :heron_port, "Hire a successor")
+  tab.click("Taught by Kai")
+  expect not tab.has_text(css("dialog"), "next year")
+  expect tab.texts(css(".forecast > *")) == ["+221 this year", "+189 this year", "+215 this year"]
+  tab.click("Hire Long II for 60")
+
+  open_offers(tab, :salt_marsh, "Retrain")
+  expect tab.texts(css(".refusal"))[0] == "Kai is busy for the rest of the year."
+}
+
 fn this_years(tab: BrowserTab) -> List<Text> {
   tab.texts(css(".forecast > *")).filter(figure => figure.ends_with(" this year"))
 }
