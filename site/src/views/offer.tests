@@ -196,3 +196,44 @@ test "whoever is hired, End the year changes by what their card showed" {
 
   expect hired > 0
 }
+
+// Whether the page speaks of next year, and whether its offers have yearly figures and splits.
+fn looks_ahead(tab: BrowserTab) -> (Bool, Bool, Bool) {
+  dialog = tab.texts(css("dialog")).join(" ").lower_ascii()
+  (
+    tab.screen().lower_ascii().contains("next year"),
+    dialog.contains(" a year") or dialog.contains("yearly"),
+    dialog.contains("from locals") or dialog.contains("from travelers"),
+  )
+}
+
+test "every offer looks ahead in year 29, and none does in year 30" {
+  set_time_limit(120s)
+  year = each(29, 30)
+
+  // This leaves towns to open, stoves to fill and cooks to retrain, and the lesson keeps two busy.
+  made = Player.hasty.play(3, year: 24).1 + years(year - 24)
+  game = Diary { valley: 3, moves: made }.replay()
+  lesson = allowed_lessons(game).first_where(move => move is :retrain(_, _))
+    else panic("two cooks should be left")
+  tab = open_after(made + [lesson], valley: 3)
+  var errands = Set<Text>(), seen = Set<(Bool, Bool, Bool)>(), refusals = 0
+  for town in Town.all {
+    tab.press_in(css("#town-{town.name}"), "enter")
+    expect looks_ahead(tab) == (false, false, false)
+    for label in tab.texts(css(".errands button")) {
+      tab.click(label)
+      errands.add(label.cut(' ').0)
+      seen.add(looks_ahead(tab))
+      refusals += tab.count(css(".refusal"))
+      tab.press("escape")
+    }
+  }
+
+  expect errands.has("Open") and errands.has("Hire") and errands.has("Retrain") and refusals > 0
+  if year == 29 {
+    expect seen.has((true, true, true)) and seen.all(it => it.1 and it.2)
+  } else {
+    expect seen == Set.of([(false, false, false)])
+  }
+}
