@@ -51,6 +51,8 @@ The rest was decided as follows.
   Retrainings go by worth, highest first, and ties by their yearly figures and then by town.
 - **A hire's card** has no worth. Beside its yearly figure, it shows what it adds to this year's
   takings for the whole chain.
+- **In year 30** nothing mentions next year, and no offer shows a yearly figure or its split. A hire
+  then leads with what it brings this year.
 - **An offer that waits** on coins or on somebody's time shows its figures as if it were allowed.
   One that another tab has made impossible shows neither a worth nor a figure for this year.
 - **The tasting** judges a cook's latest recipe and teacher, whichever ones they earned with.

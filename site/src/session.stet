@@ -43,7 +43,10 @@ pub fn set_errand(next: Errand?) { @errand = next }
 
 pub fn play(move: Move) {
   var next = copy @saved.value
-  next.add(move) catch refusal { return toasts.show(refusal.message(), kind: :warning) }
+  next.add(move) catch refusal {
+    return toasts.show(refusal.message(@current.has_next_year()), kind: :warning)
+  }
+
   save(next)
 }
 

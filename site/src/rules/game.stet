@@ -76,6 +76,8 @@ pub fn Game.fortune(self) -> Int { @total_takings() - @tuition }
 
 pub fn Game.is_over(self) -> Bool { @year > last_year }
 
+pub fn Game.has_next_year(self) -> Bool { @year < last_year }
+
 // The cook who was hired last in a town. They may have retired since, but can still teach.
 pub fn Game.latest_cook(self, town: Town) -> CookId? {
   claim if result is some(id) { @is_latest_in(id, town) }

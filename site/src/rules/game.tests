@@ -153,6 +153,11 @@ test "nothing can be done after thirty years" (move: Move) {
   expect game.refusal(move) == :game_over
 }
 
+test "no refusal speaks of next year if there isn't one" (refusal: Refusal) {
+  named = if refusal is :busy(_) { Refusal.busy("Kai") } else { refusal }
+  expect not named.message(false).contains("next year")
+}
+
 // The diners' rules as README.md gives them, written apart from the code that's being checked.
 fn model_takings(land: Valley, ledger: [Takings], line: Takings) -> Int {
   served = amounts(line.served)

@@ -39,7 +39,7 @@ pub type Refusal =
   | busy(name: Text)
   | too_poor(shortfall: Int)
 
-pub fn Refusal.message(self) -> Text {
+pub fn Refusal.message(self, has_next_year: Bool) -> Text {
   match self {
     :game_over => "The thirty years are over."
     :no_cook => "Nobody is cooking there."
@@ -48,7 +48,8 @@ pub fn Refusal.message(self) -> Text {
     :grandmother_retired => "Grandmother no longer takes visitors."
     :out_of_reach => "That teacher is too far away."
     :own_descendant => "Nobody can learn from their own descendant."
-    :busy(name) => "{name} is busy until next year."
+    :busy(name) if has_next_year => "{name} is busy until next year."
+    :busy(name) => "{name} is busy for the rest of the year."
     :too_poor(shortfall) => "You need {shortfall.with_noun("more coin", "more coins")}."
   }
 }

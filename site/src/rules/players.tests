@@ -52,7 +52,7 @@ pub fn Player.play(self, valley: ValleyNumber, year: Int = 31) -> (Game, List<Mo
   var game = Game(valley), made = List<Move>()
   while game.year < year {
     move = @choose(game) else Move.end_year
-    game.play(move) catch refusal { panic("{refusal.message()}") }
+    game.play(move) catch refusal { panic("{refusal.message(game.has_next_year())}") }
     made.push(move)
   }
 
@@ -65,7 +65,7 @@ pub fn play_at_random(valley: ValleyNumber) -> (Game, List<Move>) {
   while not game.is_over() {
     lesson = if rng.chance(0.55) { rng.choice(allowed_lessons(game)) } else { none }
     move = lesson else Move.end_year
-    game.play(move) catch refusal { panic("{refusal.message()}") }
+    game.play(move) catch refusal { panic("{refusal.message(game.has_next_year())}") }
     made.push(move)
   }
 

@@ -28,7 +28,9 @@ pub view LessonDialog(game: Game, town: Town, errand: Errand, on.close) {
   >
     <h2 id="lesson-title" tabindex="-1" autofocus>{title(town, errand)}</h2>
     <p class="note">
-      "{explanation(errand)} {town.label} likes it {flavor_of(game.valley.taste(town)).name} (◆)."
+      "{explanation(errand)} "
+      if errand == :hire and game.has_next_year() { "Three others will apply next year. " }
+      "{town.label} likes it {flavor_of(game.valley.taste(town)).name} (◆)."
     </p>
     if errand == :hire {
       <TeacherChoice game={game} town={town} chosen={edit @teacher}/>
@@ -47,7 +49,11 @@ pub view LessonDialog(game: Game, town: Town, errand: Errand, on.close) {
     </div>
     <footer>
       <p class="note">
-        "Yearly figures are for the whole chain, on today's roads, once travelers have tried the recipe."
+        if game.has_next_year() {
+          "Yearly figures are for the whole chain, on today's roads, once travelers have tried the recipe."
+        } else {
+          "Figures are for the whole chain."
+        }
       </p>
       <button on.click={on.close()}>"Not now"</button>
     </footer>
@@ -63,7 +69,7 @@ fn title(town: Town, errand: Errand) -> Text {
 }
 
 table explanation(errand: Errand) -> Str {
-  :hire       => "Each would copy the teacher with their own hands. Three others will apply next year."
+  :hire       => "Each would copy the teacher with their own hands."
   :visit_home => "Grandmother shows the recipe afresh, though the cook's hands are what they always were."
   :retrain    => "The cook starts over from a new teacher's recipe. Their own pupils carry on as before."
 }

@@ -1,5 +1,5 @@
 import ../rules/flavor { describe }
-import ../rules/forecast { forecast }
+import ../rules/forecast { Forecast, forecast }
 import ../rules/game { Game }
 import ../rules/moves { Move }
 import ../rules/towns { Town }
@@ -33,26 +33,45 @@ pub view Offer(game: Game, town: Town, move: Move, on.accept) {
     </div>
     <p class="outcome">{describe(outcome.recipe)}</p>
     <RecipeBars recipe={outcome.recipe} taste={game.valley.taste(town)}/>
-    <p class="forecast">
-      if move is :hire(_, _, _) {
-        <Lead change={outcome.gain()}>"{signed(outcome.gain())} a year"</Lead>
-        if game.brings_this_year(move) is some(coins) { <span>"{signed(coins)} this year"</span> }
-      } else {
-        if game.worth(move) is some(worth) { <Lead change={worth}>"Worth {signed(worth)}"</Lead> }
-        <span>"{signed(outcome.gain())} a year"</span>
-      }
-      <span class="note">
-        "{signed(outcome.from_locals)} from locals, {signed(outcome.from_travelers)} from travelers"
-      </span>
-    </p>
+    <Figures game={game} move={move} outcome={outcome}/>
     <button class="primary" disabled={refusal is not none} on.click={on.accept()}>
       "{label} for {game.price(move).with_commas()}"
     </button>
-    if refusal is some(reason) { <p class="note refusal">{reason.message()}</p> }
+    if refusal is some(reason) {
+      <p class="note refusal">{reason.message(game.has_next_year())}</p>
+    }
   </article>
 }
 
-// A card's leading figure, which is the only one in color.
-view Lead(change: Int, children: view()) {
-  <strong class.gain={change > 0} class.loss={change < 0}>children()</strong>
+// A lesson leads with its worth, and a hire with its yearly figure while there's a year to come.
+view Figures(game: Game, move: Move, outcome: Forecast) {
+  looks_ahead = game.has_next_year()
+
+  <p class="forecast">
+    if game.worth(move) is some(worth) {
+      <Figure change={worth} leads={true}>"Worth {signed(worth)}"</Figure>
+    }
+    if looks_ahead {
+      <Figure change={outcome.gain()} leads={move is :hire(_, _, _)}>
+        "{signed(outcome.gain())} a year"
+      </Figure>
+    }
+    if game.brings_this_year(move) is some(coins) {
+      <Figure change={coins} leads={not looks_ahead}>"{signed(coins)} this year"</Figure>
+    }
+    if looks_ahead {
+      <span class="note">
+        "{signed(outcome.from_locals)} from locals, {signed(outcome.from_travelers)} from travelers"
+      </span>
+    }
+  </p>
+}
+
+// Only the figure that leads a card is in color.
+view Figure(change: Int, leads: Bool, children: view()) {
+  if leads {
+    <strong class.gain={change > 0} class.loss={change < 0}>children()</strong>
+  } else {
+    <span>children()</span>
+  }
 }
