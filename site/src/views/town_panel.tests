@@ -1,4 +1,4 @@
-import test_tabs { css, open_tab }
+import test_tabs { BrowserTab, css, open_tab, wait }
 import ../visits { open_after, three_branches, years }
 
 with test_tabs
@@ -42,4 +42,25 @@ test "a traveler complains of a neighbor's new recipe only in the year after try
   tab.click("End the year")
   expect tab.texts(css(".parties .loss")) == ["It was different in Bell Hill."]
   expect tab.texts(css(".parties span")) == ["20", "12"]
+}
+
+// Whether all of the panel's heading is in a window of this size, and clear of the top bar.
+fn shows_heading(tab: BrowserTab, width: Int, height: Int) -> Bool {
+  (bar, heading) =
+    (tab.bounding_box(css(".game > header")), tab.bounding_box(css("#town-panel h2")))
+  heading.y >= max(0.0, bar.y + bar.height)
+    and heading.y + heading.height <= F64(height)
+    and heading.x >= 0.0
+    and heading.x + heading.width <= F64(width)
+}
+
+test "the top bar doesn't hide a town that's picked after scrolling down" {
+  tab = open_after(three_branches)
+  tab.resize(1366, 768)
+  tab.scroll_by(css(".news"), 0.0, 300.0)
+  wait(1s)
+  expect not shows_heading(tab, 1366, 768)
+  tab.click("Old Well")
+  wait(1s)
+  expect tab.texts(css("#town-panel h2")) == ["Old Well"] and shows_heading(tab, 1366, 768)
 }
