@@ -1,5 +1,5 @@
 import test_tabs { BrowserTab, css, open_tab, wait }
-import ../visits { open_after, three_branches, years }
+import ../visits { open_after, recorded_until, three_branches, years }
 
 with test_tabs
 
@@ -63,4 +63,27 @@ test "the top bar doesn't hide a town that's picked after scrolling down" {
   tab.click("Old Well")
   wait(1s)
   expect tab.texts(css("#town-panel h2")) == ["Old Well"] and shows_heading(tab, 1366, 768)
+}
+
+// The bar has from one row to four at these widths, and the panel is often taller than the window.
+test "a picked town's heading is in full view at any size, from anywhere on the page" {
+  set_time_limit(120s)
+  tab = open_after(recorded_until(30))
+  var hidden = List<(Int, Int, F64)>()
+  for (width, height) in [
+    (1920, 1080), (1366, 768), (1366, 400), (1366, 120), (1000, 500), (961, 600), (960, 600),
+    (740, 360), (740, 180), (400, 800), (360, 640), (320, 400), (320, 180), (240, 330),
+  ] {
+    tab.resize(width, height)
+    for (distance, town) in [(-9999.0, "lantern_city"), (300.0, "old_well"), (9999.0, "old_well")] {
+      tab.focus(css("#town-{town}"))
+      tab.scroll_by(css("main"), 0.0, distance)
+      wait(500ms)
+      tab.press("enter")
+      wait(500ms)
+      if not shows_heading(tab, width, height) { hidden.push((width, height, distance)) }
+    }
+  }
+
+  expect hidden == []
 }
