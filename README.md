@@ -61,6 +61,8 @@ The rest was decided as follows.
 - **A new game** erases the old one after a warning, and can't be undone.
 - **A save outlasts every change.** Whatever loads today must always replay to the same cooks,
   ledger, purse and fortune. So the prices, the roads and how valleys are dealt are fixed.
+- **Picking a town** brings its heading into full view. The top bar stays on screen, unless the
+  window is too short for both.
 - **Tabs** share one game. A tab that has missed a save catches up in place of making its move.
 
 ## What's proved

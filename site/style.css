@@ -16,6 +16,12 @@
   --bad: #b23a26;
 }
 
+/* Enough to clear the top bar, which wraps to more rows as the window narrows. */
+:root { --top-bar-room: 7rem; }
+@media (max-width: 28rem) { :root { --top-bar-room: 9.5rem; } }
+@media (max-width: 19rem) { :root { --top-bar-room: 12rem; } }
+@media (max-height: 15rem) { :root { --top-bar-room: 0.5rem; } }
+
 html, body { background: var(--paper); }
 h1, h2, h3 { font-family: var(--font-heading); }
 p, h1, h2, h3 { margin: 0; }

@@ -35,8 +35,9 @@ tested claim @errand is none or not @current.is_over()
 pub fn select(town: Town) {
   @selected = town
 
-  // On a phone, the panel is below the map.
+  // On a phone, the panel is below the map. If it doesn't all fit, its heading matters most.
   Window.scroll_into_view("town-panel")
+  Window.scroll_into_view("town-name")
 }
 
 pub fn set_errand(next: Errand?) { @errand = next }

@@ -28,3 +28,8 @@ dd small { font-size: 0.85rem; font-weight: normal; }
   dd { font-size: 1rem; }
   dd small { display: none; }
 }
+
+/* In so short a window the bar would cover most of the page, so it scrolls away. */
+@media (max-height: 15rem) {
+  header { position: static; }
+}

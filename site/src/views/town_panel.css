@@ -1,4 +1,5 @@
 aside { display: grid; gap: 0.75rem; padding: 0.9rem 1rem 1rem; outline: none; }
+aside, h2 { scroll-margin-top: var(--top-bar-room); }
 h2 { font-size: 1.5rem; }
 h3 { font-size: 1.15rem; }
 h3 small { color: var(--soft-ink); font: 0.78rem var(--font-sans); }
@@ -17,7 +18,3 @@ h3 small { color: var(--soft-ink); font: 0.78rem var(--font-sans); }
 }
 
 .lineage { grid-column: 1 / -1; padding-top: 0.35rem; border-top: 1px solid var(--rule); text-align: center; }
-
-@media (max-width: 60rem) {
-  aside { scroll-margin-top: 7rem; }
-}

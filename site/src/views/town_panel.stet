@@ -14,7 +14,7 @@ pub view TownPanel(game: Game, town: Town) {
 
   <aside id="town-panel" class="sheet" tabindex="-1" aria-label="About {town.label}">
     <hgroup>
-      <h2>{town.label}</h2>
+      <h2 id="town-name">{town.label}</h2>
       <p class="note">"{town.households} households, who like it {flavor_of(taste).name}"</p>
     </hgroup>
     if game.working_cook(town) is some(id) {
