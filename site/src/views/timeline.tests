@@ -31,3 +31,16 @@ test "a year's takings can be read from the keyboard" with test_tabs {
     expect tab.texts(role(:tooltip)) == [tip]
   }
 }
+
+test "a Tab that scrolls down to the first bar shows its takings" with test_tabs {
+  tab = open_after(three_branches)
+  tab.resize(1366, 600)
+  tab.click("Tea Steps")
+  tab.focus("Open a branch · 330")
+  wait(1s)
+  expect tab.bounding_box(css("li:first-child > .bar")).y > 600.0
+  tab.press("tab")
+  wait(1s)
+  expect tab.bounding_box(css(".bar:focus")).y < 600.0
+  expect tab.texts(role(:tooltip)) == ["Year 1: 191 coins"]
+}
