@@ -63,6 +63,8 @@ The rest was decided as follows.
   ledger, purse and fortune. So the prices, the roads and how valleys are dealt are fixed.
 - **Picking a town** brings its heading into full view. The top bar stays on screen, unless the
   window is too short for both.
+- **A bar, or a cook** in the tree or the chart, shows its figures when the Tab key reaches it, even
+  if that scrolls the page.
 - **Tabs** share one game. A tab that has missed a save catches up in place of making its move.
 
 ## What's proved

@@ -1,6 +1,6 @@
 import widgets/toasts
-import widgets/tooltips
 import ./session
+import ./tips { Tips }
 import ./views/verdict { Verdict }
 import ./views/timeline { Timeline }
 import ./views/top_bar { TopBar }
@@ -18,7 +18,7 @@ view Page() {
       </p>
     }
     <Main game={session.current} key="{session.games_started} {session.current.is_over()}"/>
-    <tooltips.Tooltips/>
+    <Tips/>
     <toasts.ToastList/>
   </div>
 }

@@ -21,11 +21,10 @@ test "a past year's bar keeps the flavors that were served then" with test_tabs 
 test "a year's takings can be read from the keyboard" with test_tabs {
   tab = open_after(three_branches)
   tab.click("Tea Steps")
-
-  // This Tab scrolls down to the first bar, and a scroll hides a tooltip.
-  tab.press_in("Open a branch · 330", "tab")
-  wait(1s)
-  for (keys, tip) in [("tab", "Year 2: 229 coins"), ("shift+tab", "Year 1: 191 coins")] {
+  tab.focus("Open a branch · 330")
+  for (keys, tip) in [
+    ("tab", "Year 1: 191 coins"), ("tab", "Year 2: 229 coins"), ("shift+tab", "Year 1: 191 coins"),
+  ] {
     tab.press(keys)
     wait(1s)
     expect tab.texts(role(:tooltip)) == [tip]
