@@ -6,8 +6,9 @@ recipe drifts from branch to branch. Travelers punish that, but some towns prefe
 
 Pick a town on the map to open a branch, send its cook home or have them retrained. Each offer
 shows the dumpling that would come of it, and what that would earn in a year once travelers have
-tried it. Then end the year. After the last one, a tasting chart shows who made your fortune and how
-far they strayed. The browser saves the game as you go.
+tried it. A visit or a retraining also shows what it's worth to your final fortune, and a hire what
+it brings this year. Then end the year. After the last one, a tasting chart shows who made your
+fortune and how far they strayed. The browser saves the game as you go.
 
 It's written in Stet, whose pages are experimental. It has been tried only in Chromium.
 
@@ -94,6 +95,13 @@ button makes. They hold for every call that returns.
 - A dumpling that's nearer to a household's taste never sells it less. A more different memory never
   sells more, and a gap of 28 points costs a plate from anyone who would have bought one.
 
+**Offers**
+
+- A visit home or a retraining that's allowed has a worth. If you take it and then only end the
+  years, your fortune differs from what it would have been by exactly that.
+- A hire that's allowed changes this year's takings by exactly its figure for this year, and ending
+  the year pays exactly the figure for End the year.
+
 **Money and the tasting**
 
 - The purse is never negative, and is the starting coins plus takings less spending. The fortune is
@@ -109,34 +117,41 @@ button makes. They hold for every call that returns.
 
 - Saved text is only accepted if all of its moves can be played, in order. A move is written down
   exactly when it's allowed. Undo drops just the last move, and never the end of a year.
+- A game whose moves can be played is read back from its saved text with the same valley and moves.
 - Making a move or replaying a save never panics, unless following a line of teachers runs out of
   stack.
 
 ## What's only tested
 
 - **What the claims take as given:** prices, the starting coins, the roads, where each rank begins,
-  which name an accident gets, and how a valley's tastes and applicants are dealt and looked up. A
-  finished game is kept as saved text, and has to replay to the same fortune.
-- **The rest of the rules:** the reason that a refusal gives, the coins in a forecast, the honors'
-  titles and the figures beside them, namesakes, the news, and that a good save is read back.
+  which name an accident gets, and how a valley's tastes and applicants are dealt and looked up.
+- **That a save outlasts a change.** fingerprints.tests pins each town's prices and roads, the tastes
+  and applicants of all 9,999 valleys, and the cooks, ledger, purse and fortune of fifty games. One
+  finished game is also kept as saved text.
+- **The rest of the rules:** the reason that a refusal gives, the yearly figures, the figures of an
+  offer that has to wait, the order of retrainings, the honors' titles and the figures beside them,
+  namesakes and the news.
 - **The page:** its storage, its controls and all that's drawn. Page tests read figures and drawings
   back against answers worked out by hand, and one plays a whole game. Others press each button
-  twice, play from a tab that has fallen behind, and open damaged saves.
+  twice, play from a tab that has fallen behind, open damaged saves, pick towns in windows of many
+  sizes, and tab through each picture.
 
-Random games are also compared with a plain model of the diners. Outside of moves and replays, an
-index or a sum that isn't proved safe is checked at run time, so it isn't proved that the page never
-panics.
+Random games, and each offer's worth or figure for this year in them, are also compared with a plain
+model of the diners. Outside of moves and replays, an index or a sum that isn't proved safe is
+checked at run time, so it isn't proved that the page never panics.
 
 ## The code
 
 site/src/rules has the rules, with no vars or views. Begin at family.stet, diner.stet and game.stet.
 rulebook.stet states them again for game.stet's claims, and has to stay apart from the code.
+outlook.stet finds what an offer is worth, by playing it out in a copy of the game.
 site/src/session.stet has the state, and site/src/views draws it. A saved game is a list of moves
 that's replayed. One that can't be read gives way to a fresh game, with a warning, and the first
 move in that copies the old text to "diary.unread" in the browser's storage.
 
-The page uses Stet's look (always light), dialog, tabs, toasts, tooltips, icons and data_table. It
-leaves out these parts.
+The page uses Stet's look (always light), dialog, tabs, toasts, tooltips, icons and data_table.
+tips.stet brings back a tooltip that the focus's own scroll has hidden. The page leaves out these
+parts.
 
 - tree_view draws an outline that folds, and the family is meant to be seen whole, by generation.
 - zoomable isn't needed for twelve towns. On a phone the map scrolls sideways.

@@ -64,3 +64,7 @@ pub fn Diary.undo(edit self) {
 }
 
 spec fn Diary.years_ended(self) -> Int { @moves.count(move => move == :end_year) }
+
+pub proof fn a_save_reads_back(saved: Diary) {
+  claim if saved.replay() returns _ { read(json.encode(saved)) == saved }
+}

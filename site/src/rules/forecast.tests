@@ -51,5 +51,6 @@ test "retrainings of equal worth go by their yearly figures, and then by town" {
   game = Player.hasty.play(45, year: 23).0
   tied = ranked_retrainings(game, :salt_marsh).filter(move => game.worth(move) == -200)
   offers = tied.filter_map(move => forecast(game, move))
-  expect offers.map(it => "{it.teacher.person.name} {it.gain()}") == ["Hao II 0", "Fei -16", "Hong -16"]
+  expect offers.map(it => "{it.teacher.person.name} {it.gain()}")
+    == ["Hao II 0", "Fei -16", "Hong -16"]
 }

@@ -9,6 +9,7 @@ import ./valley { Valley, ValleyNumber }
 part outlook
 part rulebook
 part proofs/game
+part proofs/outlook
 
 pub const last_year = 30
 pub const starting_coins = 200
@@ -226,7 +227,7 @@ fn Game.busy_refusal(self, id: CookId) -> Refusal? {
   if @is_busy(id) { :busy(@family.name(id)) } else { none }
 }
 
-// This is the only way to change a game.
+// This is the only way for another module to change a game.
 pub fn Game.play(edit self, move: Move) {
   // The only recursion follows a line of teachers.
   claim never panics except ["deep recursion"]
@@ -276,6 +277,15 @@ pub fn Game.play(edit self, move: Move) {
         and cook.teacher is some(teacher)
         and cook.recipe() == cook.person.hands.reproduce(@family.cooks[teacher].recipe())
     }
+  }
+
+  // A lesson leaves the family just as its card supposed, and the year's end pays what was due.
+  claim if succeeds and move != :end_year {
+    old @supposing(move) is some(supposed) and identical(supposed.family, @family)
+  }
+
+  claim if succeeds and move == :end_year {
+    identical(@family, old @family) and @coins == old @coins + old @due()
   }
 
   // Nobody is at two lessons in a year: a lesson needs both its people free, and leaves them busy

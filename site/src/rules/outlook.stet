@@ -27,7 +27,46 @@ fn Game.supposing(self, move: Move) -> Game? {
 
 // The fortune that comes of only ending the years.
 fn Game.final_fortune(self) -> Int {
+  claim result == @ledger.sum(line => line.coins) + @takings_to_come() - @tuition
+
   var game = copy self
-  while not game.is_over() { game.end_year() }
+  while not game.is_over() {
+    invariant game.tuition == @tuition
+    invariant game.ledger.sum(line => line.coins) + game.takings_to_come()
+      == @ledger.sum(line => line.coins) + @takings_to_come()
+
+    game.play(:end_year) catch _ { panic("a year can be ended until the game is over") }
+  }
+
   game.fortune()
+}
+
+// Nothing calls the next two. This claims that a lesson changes the final fortune by its worth.
+pub fn worth_is_honored(take game: Game, move: Move) -> Bool {
+  claim result
+
+  (shown, without) = (game.worth(move), game.final_fortune())
+  supposed = game.supposing(move)
+  game.play(move) catch _ { return true }
+  if supposed is some(free) and move != :end_year {
+    prove are_alike(free, game)
+    proof alike_games_end_alike(free, game)
+  }
+
+  move is :hire(_, _, _) | :end_year or shown == game.final_fortune() - without
+}
+
+// This claims that a hire changes what's due by what it was said to bring.
+pub fn hire_is_honored(take game: Game, move: Move) -> Bool {
+  claim result
+
+  (shown, before) = (game.brings_this_year(move), game.due())
+  supposed = game.supposing(move)
+  game.play(move) catch _ { return true }
+  if supposed is some(free) and move != :end_year {
+    prove are_alike(free, game)
+    proof alike_games_take_alike(free, game)
+  }
+
+  move is not :hire(_, _, _) or shown == game.due() - before
 }
