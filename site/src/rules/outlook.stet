@@ -65,7 +65,6 @@ pub fn hire_is_honored(take game: Game, move: Move) -> Bool {
   game.play(move) catch _ { return true }
   if supposed is some(free) and move != :end_year {
     prove are_alike(free, game)
-    proof alike_games_take_alike(free, game)
   }
 
   move is not :hire(_, _, _) or shown == game.due() - before

@@ -24,17 +24,11 @@ spec fn Game.takings_to_come(self) -> Int {
   later.ledger.sum(line => line.coins) - @ledger.sum(line => line.coins) + later.takings_to_come()
 }
 
-proof fn alike_games_take_alike(a: Game, b: Game) {
-  require are_alike(a, b)
-  claim a.takings() == b.takings()
-}
-
 proof fn alike_games_end_alike(a: Game, b: Game) {
   require are_alike(a, b)
   decreases 31 - a.year
   claim a.takings_to_come() == b.takings_to_come()
 
-  alike_games_take_alike(a, b)
   if a.year_later() is some(next_a) and b.year_later() is some(next_b) {
     alike_games_end_alike(next_a, next_b)
   }
