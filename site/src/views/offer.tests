@@ -109,8 +109,10 @@ test "the last year's hire and refusal don't speak of a next one" {
   expect tab.texts(css(".forecast > *")) == ["+221 this year", "+189 this year", "+215 this year"]
   tab.click("Hire Long II for 60")
 
-  open_offers(tab, :salt_marsh, "Retrain")
-  expect tab.texts(css(".refusal"))[0] == "Kai is busy for the rest of the year."
+  open_offers(tab, :lantern_city, "Retrain")
+  expect tab.has_text(css(".terms"), "Kai stays to the end.")
+  expect tab.texts(css(".refusal")).all(reason => reason == "Kai is busy for the rest of the year.")
+  expect tab.count(css(".refusal")) == tab.count(css(".offer")) and tab.count(css(".offer")) > 0
 }
 
 fn this_years(tab: BrowserTab) -> List<Text> {
