@@ -55,14 +55,12 @@ view Figures(game: Game, move: Move, outcome: Forecast) {
       <Figure change={outcome.gain()} leads={move is :hire(_, _, _)}>
         "{signed(outcome.gain())} a year"
       </Figure>
-    }
-    if game.brings_this_year(move) is some(coins) {
-      <Figure change={coins} leads={not looks_ahead}>"{signed(coins)} this year"</Figure>
-    }
-    if looks_ahead {
       <span class="note">
         "{signed(outcome.from_locals)} from locals, {signed(outcome.from_travelers)} from travelers"
       </span>
+    }
+    if game.brings_this_year(move) is some(coins) {
+      <Figure change={coins} leads={not looks_ahead}>"{signed(coins)} this year"</Figure>
     }
   </p>
 }

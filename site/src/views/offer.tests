@@ -72,6 +72,8 @@ test "a hire shows what it brings this year, beside its yearly figure" {
   expect tab.texts(css(".forecast > :not(.note)")) == [
     "+74 a year", "+43 this year", "+129 a year", "+91 this year", "+54 a year", "+28 this year",
   ]
+  expect tab.texts(css(".offer:first-child .forecast > *"))
+    == ["+74 a year", "+43 from locals, +31 from travelers", "+43 this year"]
   expect tab.texts(css(".due")) == ["+100"]
   tab.click("Hire Dai for 132")
   expect tab.texts(css(".due")) == ["+191"]
