@@ -4,11 +4,12 @@ A game for one player. You have thirty years to turn Grandmother's dumpling shop
 never wrote anything down, so each cook copies a teacher with differently sized hands, and the
 recipe drifts from branch to branch. Travelers punish that, but some towns prefer the accidents.
 
-Pick a town on the map to open a branch, send its cook home or have them retrained. Each offer
-shows the dumpling that would come of it, and what that would earn in a year once travelers have
-tried it. A visit or a retraining also shows what it's worth to your final fortune, and a hire what
-it brings this year. Then end the year. After the last one, a tasting chart shows who made your
-fortune and how far they strayed. The browser saves the game as you go.
+Pick a town on the map to open a branch, send its cook home, have them retrained, or raise an
+apprentice to follow them. Each offer shows the dumpling that would come of it, and what that would
+earn in a year once travelers have tried it. A visit, a retraining or a handover also shows what
+it's worth to your final fortune, and a hire what it brings this year. Then end the year. After the
+last one, a tasting chart shows who made your fortune and how far they strayed. The browser saves
+the game as you go.
 
 It's written in Stet, whose pages are experimental. It has been tried only in Chromium.
 
@@ -30,33 +31,54 @@ The rest was decided as follows.
 - **Recipes** are four amounts, each from 25% to 300% of Grandmother's. The distance between two,
   in points, is the sum of their differences.
 - **A new cook** learns from the latest cook of that branch or of one a road away, and stays for 9
-  to 16 years. Nobody can be dismissed. A branch whose cook has retired earns nothing.
+  to 16 years. Nobody can be dismissed, and only a handover shortens a stay. A branch whose cook has
+  retired with no apprentice earns nothing.
+- **An apprentice** can be taken through year 29, in a town that has a working cook and no
+  apprentice. The applicants and teachers are those of a hire, and it's a lesson for both people.
+  Their years count from that day, and they must stay longer than the cook, or to the end. Until
+  they have the stove they serve nobody, give and take no lessons, and aren't the branch's latest
+  cook. They have it from the start of the year after the cook's last, free and not busy.
+- **A town has the same three applicants all year.** So one who was just hired is listed again for
+  an apprenticeship, as a namesake with the same hands and years.
+- **A handover** retires a cook at once, and their apprentice cooks this year. It takes both
+  people's time, as a lesson does, and changes no recipe or teacher. Grandmother never hands over,
+  so her town doesn't offer it while she cooks.
 - **A visit home** makes Grandmother a cook's teacher, until she retires after year 20.
   **Retraining** is by any working cook apart from Grandmother and the pupil's own descendants.
   Everyone has time to give or take one lesson a year. Retraining a teacher, or sending them home,
   leaves their pupils' recipes alone.
 - **Prices.** The purse starts with 200 coins. A new branch costs 22 for each household in its town,
   times the number of branches that the chain has, counting Old Well and any that are shuttered. A
-  successor costs 60, a visit home 30 for each road on the shortest way to Old Well, and
-  retraining 200.
+  successor costs 60, a visit home 30 for each road on the shortest way to Old Well, retraining 200
+  and an apprentice 100. A handover costs a pension of 20 for each year that the cook had left,
+  counting this one and none after year 30.
 - **A household** buys 20 plates a year, less one for every 3 points from its taste, and never
   fewer than none. A plate earns a coin.
 - **A traveler's** taste is halfway between the towns at the ends of their road, rounded down. They
   buy 23 plates, less one for every 3 points from that taste and one for every 7 points from last
   year's dumpling at the other end, and never fewer than none. One goes each way along a road, then
   two from year 9, and four from year 23.
-- **The fortune** is all takings, less visits and retraining. Branches and successors don't count
-  against it.
-- **A lesson's worth** leads the card of a visit home or a retraining. It's the final fortune if you
-  take the lesson and then only end the years, less the final fortune if you only end the years.
-  Retrainings go by worth, highest first, and ties by their yearly figures and then by town.
+- **The fortune** is all takings, less visits, retraining, apprentices and pensions. Branches and
+  successors don't count against it.
+- **A worth** leads the card of a visit home, a retraining or a handover. It's the final fortune if
+  you make the move and then only end the years, less the final fortune if you only end the years.
+  So it counts the apprentices who will take over. Retrainings go by worth, highest first, and ties
+  by their yearly figures and then by town.
 - **A hire's card** has no worth. Beside its yearly figure, it shows what it adds to this year's
   takings for the whole chain.
+- **An apprentice's card** has no worth and no figure for this year. It says when the stove falls
+  free, and its uncolored yearly figure compares the apprentice at the stove with today's cook. The
+  card of one who would leave too soon has no figures.
+- **A teacher's button** shows the best yearly figure among that teacher's cards, if any has one. In
+  year 30 it shows the best figure for this year.
+- **The map and the news warn** of each cook who is in their last year with no apprentice, through
+  year 29. That includes Grandmother.
 - **In year 30** nothing mentions next year, and no offer shows a yearly figure or its split. A hire
   then leads with what it brings this year.
 - **An offer that waits** on coins or on somebody's time shows its figures as if it were allowed.
   One that another tab has made impossible shows neither a worth nor a figure for this year.
-- **The tasting** judges a cook's latest recipe and teacher, whichever ones they earned with.
+- **The tasting** judges a cook's latest recipe and teacher, whichever ones they earned with. It
+  treats an apprentice as any other cook, even one who never served.
 - **A valley's number** fixes its tastes and applicants. Undo goes back to the start of the year.
 - **The end of a year** can't be undone, so a double click on its button counts once.
 - **A new game** erases the old one after a warning, and can't be undone.
