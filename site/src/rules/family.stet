@@ -10,8 +10,9 @@ pub type CookId = Size
 pub const grandmother: CookId = 0
 pub const grandmothers_last_year = 20
 
-// What's settled on the day that a cook is hired, and never changes.
-pub data Person { name: Text, hands: Hands, town: Town, last_year: Int }
+// What's settled on the day that a cook joins. The years are their first and last at the stove, so
+// an apprentice is someone whose first year is still to come.
+pub data Person { name: Text, hands: Hands, town: Town, first_year: Int, last_year: Int }
 
 pub data Cook {
   person: Person,
@@ -42,6 +43,7 @@ pub fn Family.new() -> Family {
     name: "Grandmother",
     hands: Hands {},
     town: home,
+    first_year: 1,
     last_year: grandmothers_last_year,
   }
 

@@ -1,4 +1,6 @@
-fn person(hands: Hands) -> Person { Person { name: "Mei", hands, town: home, last_year: 9 } }
+fn person(hands: Hands) -> Person {
+  Person { name: "Mei", hands, town: home, first_year: 1, last_year: 9 }
+}
 
 // Grandmother taught 1 and 4, 1 taught 2, and 2 taught 3.
 fn sample() -> Family {

@@ -20,7 +20,8 @@ pub fn Forecast.gain(self) -> Int { @from_locals + @from_travelers }
 // This is none for a move that teaches nobody. It doesn't ask whether the move is allowed.
 pub fn forecast(game: Game, move: Move) -> Forecast? {
   (town, pupil) = match move {
-    :hire(at, applicant, _) => (at, game.applicants(at)[applicant])
+    :hire(at, applicant, _) | :take_apprentice(at, applicant, _) =>
+      (at, game.applicants(at)[applicant])
     :visit_home(at) | :retrain(at, _) => (at, game.family.cooks[try game.working_cook(at)].person)
     :end_year => return none
   }
@@ -61,6 +62,8 @@ pub fn offer_is_honored(take game: Game, move: Move) -> Bool {
   match move {
     :hire(town, _, _) | :visit_home(town) | :retrain(town, _) =>
       offer is some(shown) and game.menus().get(town) == shown.recipe
+    :take_apprentice(town, _, _) => offer is some(shown)
+      and game.apprentice(town).map(id => game.family.cooks[id].recipe()) == shown.recipe
     :end_year => offer is none
   }
 }

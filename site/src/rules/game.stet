@@ -1,7 +1,7 @@
 // The game: its moves, what they cost, and when they're refused.
 import ./family { Cook, CookId, Family, Person, grandmother, grandmothers_last_year }
 import ./market { Menus, Trade }
-import ./moves { Move, Refusal }
+import ./moves { ApplicantNumber, Move, Refusal }
 import ./recipe { Recipe }
 import ./towns { Town }
 import ./valley { Valley, ValleyNumber }
@@ -23,8 +23,8 @@ pub type Game {
   pub readonly year: Int = 1,
   pub readonly coins: Int = starting_coins,
   pub readonly spent: Int = 0,
-  // The part of `spent` that went on visits home and retraining.
-  pub readonly tuition: Int = 0,
+  // The part of `spent` that comes out of the fortune, which is all but branches and successors.
+  pub readonly deductions: Int = 0,
   pub readonly ledger: List<Takings> = [],
   // Those who have given or taken a lesson this year.
   busy: List<CookId> = [],
@@ -32,20 +32,32 @@ pub type Game {
   claim 1 <= @year <= last_year + 1
   claim @coins >= 0
   claim @coins == starting_coins + @ledger.sum(line => line.coins) - @spent
-  claim 0 <= @tuition <= @spent
+  claim 0 <= @deductions <= @spent
   claim every id in @busy { id < @family.cooks.size }
-  // A cook who has a successor has retired, so no stove has two cooks and nobody is dismissed.
+  // A town's cooks have the stove in turn, so it never has two, and only the newest can be waiting.
   claim every later, successor in @family.cooks {
     every earlier in 0..later {
       @family.cooks[earlier].person.town != successor.person.town
-        or @family.cooks[earlier].person.last_year < min(@year, last_year)
+        or (@has_begun(earlier)
+          and min(@family.cooks[earlier].person.last_year, last_year) < successor.person.first_year)
     }
+  }
+  // An apprentice starts the year after their town's cook ends, and is still there to do so.
+  claim every id, apprentice in @family.cooks {
+    @has_begun(id)
+      or (apprentice.person.last_year >= min(apprentice.person.first_year, last_year)
+        and any earlier in 0..id {
+          @family.cooks[earlier].person.town == apprentice.person.town
+            and min(@family.cooks[earlier].person.last_year, last_year) + 1
+              == apprentice.person.first_year
+        })
   }
   // Each line of the ledger is for a year that has ended, and names who was at that stove then.
   claim every line in @ledger {
     1 <= line.year < @year
       and line.cook < @family.cooks.size
       and @family.cooks[line.cook].person.town == line.town
+      and @family.cooks[line.cook].person.first_year <= line.year
       and @family.cooks[line.cook].person.last_year >= line.year
   }
   claim @ledger.all_distinct(line => (line.year, line.town))
@@ -65,6 +77,7 @@ pub fn Game.new(number: ValleyNumber) -> Game {
   // Grandmother begins alone, and cooks at home until she retires after year 20.
   claim result.family.cooks is [only]
     and only.person.town == :old_well
+    and only.person.first_year == 1
     and only.person.last_year == 20
 
   Game { valley: Valley(number) }
@@ -72,21 +85,40 @@ pub fn Game.new(number: ValleyNumber) -> Game {
 
 pub fn Game.total_takings(self) -> Int { @ledger.sum(line => line.coins) }
 
-// The score. Tuition comes out of it, so a lesson is costly even when the purse is full.
-pub fn Game.fortune(self) -> Int { @total_takings() - @tuition }
+// The score. Lessons come out of it, so they're costly even when the purse is full.
+pub fn Game.fortune(self) -> Int { @total_takings() - @deductions }
 
 pub fn Game.is_over(self) -> Bool { @year > last_year }
 
 pub fn Game.has_next_year(self) -> Bool { @year < last_year }
 
-// The cook who was hired last in a town. They may have retired since, but can still teach.
+// Whether a cook is still waiting for their stove. A game that's over stays as it ended.
+pub fn Game.is_apprentice(self, id: CookId) -> Bool {
+  require id < @family.cooks.size
+  claim result == not @has_begun(id)
+
+  min(@year, last_year) < @family.cooks[id].person.first_year
+}
+
+pub fn Game.apprentice(self, town: Town) -> CookId? {
+  claim if result is some(id) { @waits_in(id, town) }
+  claim every id, _ in @family.cooks {
+    if @waits_in(id, town) { result == id }
+  }
+
+  id = try @family.cooks.find_last_where(cook => cook.person.town == town)
+  if @is_apprentice(id) { id } else { none }
+}
+
+// The last cook to have had a town's stove. They may have retired since, but can still teach.
 pub fn Game.latest_cook(self, town: Town) -> CookId? {
   claim if result is some(id) { @is_latest_in(id, town) }
   claim every id, _ in @family.cooks {
     if @is_latest_in(id, town) { result == id }
   }
 
-  @family.cooks.find_last_where(cook => cook.person.town == town)
+  now = min(@year, last_year)
+  @family.cooks.find_last_where(cook => cook.person.town == town and cook.person.first_year <= now)
 }
 
 // The cook at a town's stove, which is none if it has no branch or the branch is shuttered.
@@ -98,6 +130,13 @@ pub fn Game.working_cook(self, town: Town) -> CookId? {
 
   id = try @latest_cook(town)
   if min(@year, last_year) <= @family.cooks[id].person.last_year { id } else { none }
+}
+
+// The first year in which today's cook won't be at a town's stove. It's this year if there's no
+// cook, and the one after the last if they stay to the end.
+pub fn Game.stove_free_from(self, town: Town) -> Int {
+  id = @working_cook(town) else return @year
+  min(@family.cooks[id].person.last_year, last_year) + 1
 }
 
 pub fn Game.is_shuttered(self, town: Town) -> Bool {
@@ -163,6 +202,7 @@ pub fn Game.price(self, move: Move) -> Int {
     }
     :visit_home(town) => moves.visit_price(town)
     :retrain(_, _) => moves.retraining_price
+    :take_apprentice(_, _, _) => moves.apprentice_price
     :end_year => 0
   }
 }
@@ -178,6 +218,7 @@ pub fn Game.refusal(self, move: Move) -> Refusal? {
     :visit_home(town) => @lesson_refusal(town, grandmother)
     :retrain(town, teacher) if @traveling_teachers().has(teacher) => @lesson_refusal(town, teacher)
     :retrain(_, _) => some(Refusal.out_of_reach)
+    :take_apprentice(town, applicant, teacher) => @apprentice_refusal(town, applicant, teacher)
     :end_year => none
   }
 
@@ -210,6 +251,24 @@ pub fn Game.traveling_teachers(self) -> List<CookId> {
 
 fn Game.hiring_refusal(self, town: Town, teacher: CookId) -> Refusal? {
   if @working_cook(town) is not none { return :stove_taken }
+  @teacher_refusal(town, teacher)
+}
+
+fn Game.apprentice_refusal(
+  self,
+  town: Town,
+  applicant: ApplicantNumber,
+  teacher: CookId,
+) -> Refusal? {
+  if @working_cook(town) is none { return :no_cook }
+  if not @has_next_year() { return :too_late }
+  person = @applicants(town)[applicant]
+  if person.last_year < min(person.first_year, last_year) { return :leaves_too_soon }
+  if @apprentice(town) is not none { return :has_apprentice }
+  @teacher_refusal(town, teacher)
+}
+
+fn Game.teacher_refusal(self, town: Town, teacher: CookId) -> Refusal? {
   if not @local_teachers(town).has(teacher) { return :out_of_reach }
   @busy_refusal(teacher)
 }
@@ -237,11 +296,11 @@ pub fn Game.play(edit self, move: Move) {
   claim if fails { identical(self, old self) }
   claim if succeeds { @spent == old @spent + old @price(move) }
 
-  // The fortune gains the year's takings and loses the price of a visit or a retraining.
+  // The fortune gains the year's takings and loses the price of anything but a hire.
   claim if succeeds {
     @fortune() - old @fortune() == match move {
       :hire(_, _, _) => 0
-      :visit_home(_) | :retrain(_, _) => -(old @price(move))
+      :visit_home(_) | :retrain(_, _) | :take_apprentice(_, _, _) => -(old @price(move))
       :end_year => (old @takings()).sum(line => line.coins)
     }
   }
@@ -255,12 +314,23 @@ pub fn Game.play(edit self, move: Move) {
   claim @family.cooks.size >= old @family.cooks.size
   claim every id, before in old @family.cooks { @family.cooks[id].person == before.person }
 
-  // A hire adds the applicant who was chosen, and no other move adds anyone.
-  claim if succeeds and move is :hire(town, applicant, _) {
+  // A hire or an apprenticeship adds the applicant who was chosen, and no other move adds anyone.
+  claim if succeeds and move is :hire(town, applicant, _) | :take_apprentice(town, applicant, _) {
     @family.cooks.size == old @family.cooks.size + 1
       and @family.cooks[old @family.cooks.size].person == (old self).applicants(town)[applicant]
   } else {
     @family.cooks.size == old @family.cooks.size
+  }
+
+  // A branch with an apprentice has a cook after any move, so it never misses a year.
+  claim every town: Town {
+    if old @apprentice(town) is not none { @working_cook(town) is not none }
+  }
+
+  // A new apprentice waits, and leaves everyone at the stove that they had.
+  claim if succeeds and move is :take_apprentice(town, _, _) {
+    @waits_in(old @family.cooks.size, town)
+      and every id, _ in old @family.cooks { @is_working(id) == old @is_working(id) }
   }
 
   // Only the pupil of a lesson gets another recipe or another teacher.
@@ -308,7 +378,7 @@ pub fn Game.play(edit self, move: Move) {
   price = @price(move)
   @coins -= price
   @spent += price
-  if move is :visit_home(_) | :retrain(_, _) { @tuition += price }
+  if move is not :hire(_, _, _) { @deductions += price }
   @carry_out(move)
 }
 
@@ -317,32 +387,37 @@ fn Game.carry_out(edit self, move: Move) {
   proved require @refusal(move) is none | some(:too_poor(_))
 
   match move {
-    :hire(town, applicant, teacher) => @hire(town, applicant, teacher)
+    :hire(town, applicant, teacher) | :take_apprentice(town, applicant, teacher) =>
+      @hire(town, applicant, teacher)
     :visit_home(town) => @give_lesson(town, grandmother)
     :retrain(town, teacher) => @give_lesson(town, teacher)
     :end_year => @end_year()
   }
 }
 
-fn Game.hire(edit self, town: Town, applicant: moves.ApplicantNumber, teacher: CookId) {
+fn Game.hire(edit self, town: Town, applicant: ApplicantNumber, teacher: CookId) {
   proved require @hiring_refusal(town, teacher) is none
+    or @apprentice_refusal(town, applicant, teacher) is none
 
   pupil = @family.cooks.size
   @family.hire(@applicants(town)[applicant], teacher)
   @busy += [teacher, pupil]
 }
 
-// Those who want a town's stove this year, as they'd be entered in the family.
+// This year's applicants for a town's stove, as they'd be entered in the family.
 pub fn Game.applicants(self, town: Town) -> List<Person> {
   claim result.size == valley.applicants_per_town
   claim every person in result {
-    person.town == town and 9 <= person.last_year - @year + 1 <= 16
+    person.town == town
+      and person.first_year == @stove_free_from(town)
+      and 9 <= person.last_year - @year + 1 <= 16
   }
 
   @valley.applicants(@year, town).map(it => Person {
     name: @family.unused_name(it.name),
     hands: it.hands,
     town,
+    first_year: @stove_free_from(town),
     last_year: @year + it.years - 1,
   })
 }

@@ -10,11 +10,12 @@ pub type Move =
   | hire(town: Town, applicant: ApplicantNumber, teacher: CookId)
   | visit_home(town: Town)
   | retrain(town: Town, teacher: CookId)
+  | take_apprentice(town: Town, applicant: ApplicantNumber, teacher: CookId)
   | end_year
 
 pub fn Move.teacher(self) -> CookId? {
   match self {
-    :hire(_, _, teacher) | :retrain(_, teacher) => teacher
+    :hire(_, _, teacher) | :retrain(_, teacher) | :take_apprentice(_, _, teacher) => teacher
     :visit_home(_) => family.grandmother
     :end_year => none
   }
@@ -22,6 +23,7 @@ pub fn Move.teacher(self) -> CookId? {
 
 pub const successor_price = 60
 pub const retraining_price = 200
+pub const apprentice_price = 100
 
 // Landlords ask more of a larger chain.
 pub fn opening_price(town: Town, branches: Size) -> Int { 22 * town.households * branches }
@@ -36,6 +38,9 @@ pub type Refusal =
   | grandmother_retired
   | out_of_reach
   | own_descendant
+  | too_late
+  | has_apprentice
+  | leaves_too_soon
   | busy(name: Text)
   | too_poor(shortfall: Int)
 
@@ -48,6 +53,9 @@ pub fn Refusal.message(self, has_next_year: Bool) -> Text {
     :grandmother_retired => "Grandmother no longer takes visitors."
     :out_of_reach => "That teacher is too far away."
     :own_descendant => "Nobody can learn from their own descendant."
+    :too_late => "It's too late to take an apprentice."
+    :has_apprentice => "That branch already has an apprentice."
+    :leaves_too_soon => "They would leave too soon."
     :busy(name) if has_next_year => "{name} is busy until next year."
     :busy(name) => "{name} is busy for the rest of the year."
     :too_poor(shortfall) => "You need {shortfall.with_noun("more coin", "more coins")}."

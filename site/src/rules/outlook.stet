@@ -27,11 +27,11 @@ fn Game.supposing(self, move: Move) -> Game? {
 
 // The fortune that comes of only ending the years.
 fn Game.final_fortune(self) -> Int {
-  claim result == @ledger.sum(line => line.coins) + @takings_to_come() - @tuition
+  claim result == @ledger.sum(line => line.coins) + @takings_to_come() - @deductions
 
   var game = copy self
   while not game.is_over() {
-    invariant game.tuition == @tuition
+    invariant game.deductions == @deductions
     invariant game.ledger.sum(line => line.coins) + game.takings_to_come()
       == @ledger.sum(line => line.coins) + @takings_to_come()
 
@@ -53,7 +53,8 @@ pub fn worth_is_honored(take game: Game, move: Move) -> Bool {
     proof alike_games_end_alike(free, game)
   }
 
-  move is :hire(_, _, _) | :end_year or shown == game.final_fortune() - without
+  move is :hire(_, _, _) | :take_apprentice(_, _, _) | :end_year
+    or shown == game.final_fortune() - without
 }
 
 // This claims that a hire changes what's due by what it was said to bring.

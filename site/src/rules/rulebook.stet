@@ -2,9 +2,18 @@
 // apart from the code that it checks, so that one slip can't change both.
 part of game
 
-// Whether there's such a cook, and they haven't retired. A game that's over stays as it ended.
+// Whether there's such a cook, and they've had the stove. A game that's over stays as it ended.
+spec fn Game.has_begun(self, id: Int) -> Bool {
+  0 <= id < @family.cooks.size and @family.cooks[id].person.first_year <= min(@year, 30)
+}
+
 spec fn Game.is_working(self, id: Int) -> Bool {
-  0 <= id < @family.cooks.size and min(@year, 30) <= @family.cooks[id].person.last_year
+  @has_begun(id) and min(@year, 30) <= @family.cooks[id].person.last_year
+}
+
+// Whether this is a town's apprentice.
+spec fn Game.waits_in(self, id: Int, town: Town) -> Bool {
+  0 <= id < @family.cooks.size and not @has_begun(id) and @family.cooks[id].person.town == town
 }
 
 spec fn Game.cooks_in(self, id: Int, town: Town) -> Bool {
@@ -12,9 +21,11 @@ spec fn Game.cooks_in(self, id: Int, town: Town) -> Bool {
 }
 
 spec fn Game.is_latest_in(self, id: Int, town: Town) -> Bool {
-  0 <= id < @family.cooks.size
+  @has_begun(id)
     and @family.cooks[id].person.town == town
-    and every later in id + 1..@family.cooks.size { @family.cooks[later].person.town != town }
+    and every later in id + 1..@family.cooks.size {
+      @family.cooks[later].person.town != town or @waits_in(later, town)
+    }
 }
 
 // Whether this cook is near enough to teach a town's new one.
@@ -33,6 +44,14 @@ spec fn Game.can_learn_from(self, town: Town, teacher: CookId) -> Bool {
   }
 }
 
+// Whether a town has a cook whom this applicant could follow, by staying longer or to the end.
+spec fn Game.could_follow(self, town: Town, applicant: ApplicantNumber) -> Bool {
+  leaves_after = @applicants(town)[applicant].last_year
+  any id, cook in @family.cooks {
+    @cooks_in(id, town) and (leaves_after > cook.person.last_year or leaves_after >= 30)
+  }
+}
+
 spec fn Game.allows(self, move: Move) -> Bool {
   @year <= 30 and @price(move) <= @coins and match move {
     :hire(town, _, teacher) => @can_teach_in(teacher, town)
@@ -44,6 +63,11 @@ spec fn Game.allows(self, move: Move) -> Bool {
       and @is_working(teacher)
       and not @busy.has(teacher)
       and @can_learn_from(town, teacher)
+    :take_apprentice(town, applicant, teacher) => @year <= 29
+      and @can_teach_in(teacher, town)
+      and not @busy.has(teacher)
+      and @could_follow(town, applicant)
+      and every id, _ in @family.cooks { not @waits_in(id, town) }
     :end_year => true
   }
 }
@@ -59,7 +83,8 @@ spec fn Game.pupil_of(self, move: Move) -> CookId? {
 // Whether a cook would give or take this move's lesson. A new cook gets the next id.
 spec fn Game.attends(self, id: CookId, move: Move) -> Bool {
   match move {
-    :hire(_, _, teacher) => id == teacher or id == @family.cooks.size
+    :hire(_, _, teacher) | :take_apprentice(_, _, teacher) =>
+      id == teacher or id == @family.cooks.size
     :visit_home(town) => id == grandmother or @cooks_in(id, town)
     :retrain(town, teacher) => id == teacher or @cooks_in(id, town)
     :end_year => false

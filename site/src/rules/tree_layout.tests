@@ -4,7 +4,14 @@ import ./recipe { Hands }
 fn family_of(teachers: [u8]) -> Family {
   var grown = Family()
   for teacher in teachers {
-    person = family.Person { name: "Mei", hands: Hands {}, town: :old_well, last_year: 9 }
+    person = family.Person {
+      name: "Mei",
+      hands: Hands {},
+      town: :old_well,
+      first_year: 1,
+      last_year: 9,
+    }
+
     grown.hire(person, Int(teacher) % grown.cooks.size)
   }
 
