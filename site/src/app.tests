@@ -149,7 +149,7 @@ fn make_move(tab: BrowserTab, move: Move, family: Family) {
       open_errand(tab, town, "last")
       tab.click("Learn from {family.name(teacher)} for 200")
     }
-    :take_apprentice(_, _, _) => panic("this player takes no apprentices")
+    :take_apprentice(_, _, _) | :hand_over(_) => panic("this player takes no apprentices")
   }
 }
 

@@ -1,5 +1,6 @@
 import ./diary { Diary }
 import ./family { CookId, grandmother }
+import ./forecast { forecast }
 import ./game { Game }
 import ./moves { Move }
 import ./recipe { Recipe }
@@ -110,4 +111,83 @@ test "an apprentice to a cook who stays to the end never serves" {
   game.wait_until(31)
   expect (game.fortune(), game.deductions) == (47_682, 1_830)
   expect game.cook_name(:tea_steps) == "Qiu" and earnings(game)[game.id_of("Hui II")] == 0
+}
+
+test "a handover takes both people's time, so it waits for the year after the apprentice is taken" {
+  var game = with_cai()
+  handover = Move.hand_over(:heron_port)
+  expect game.refusal(handover) == :busy("Cai II")
+  expect (game.price(handover), game.worth(handover)) == (240, some(834))
+
+  game.play(:end_year)
+  var traveled = copy game
+  traveled.play(:visit_home(:heron_port))
+  expect traveled.refusal(handover) == :busy("Shu")
+
+  game.play(handover)
+  expect game.is_busy(game.id_of("Shu")) and game.is_busy(game.id_of("Cai II"))
+  expect game.refusal(handover) == :no_apprentice
+}
+
+test "a handover puts the apprentice at the stove this year, and changes the fortune by its worth" {
+  var kept = with_cai()
+  kept.play(:end_year)
+  handover = Move.hand_over(:heron_port)
+  expect (kept.price(handover), kept.worth(handover), kept.due()) == (220, some(759), 1_591)
+  expect forecast(kept, handover)?.gain() == 95
+
+  var handed = copy kept
+  handed.play(handover)
+  expect handed.cook_name(:heron_port) == "Cai II" and handed.due() == 1_678
+  expect (handed.coins, handed.fortune()) == (kept.coins - 220, kept.fortune() - 220)
+
+  handed.wait_until(31)
+  kept.wait_until(31)
+  expect (handed.fortune(), earnings(handed)[handed.id_of("Shu")]) == (28_103, 340)
+  expect kept.fortune() == 27_344
+  expect kept.ledger.filter(line => line.cook == kept.id_of("Cai II")).map(line => line.year)
+    == [30]
+}
+
+test "a handover gives the dumpling that the apprentice learned, whatever their teacher makes now" {
+  var game = with_cai()
+  game.play(:end_year)
+  jie = game.id_of("Jie")
+  taught = game.family.cooks[jie].recipe()
+  game.play(:retrain(:kiln_town, game.id_of("Ting")))
+  expect game.family.cooks[jie].recipe() != taught
+
+  learned = Recipe { flour: 101, pork: 100, ginger: 103, chili: 99 }
+  offer = forecast(game, :hand_over(:heron_port)) else panic("there's an apprentice")
+  expect (offer.shown, offer.recipe) == (taught, learned)
+  game.play(:hand_over(:heron_port))
+  expect game.menus().get(:heron_port) == learned
+}
+
+test "Grandmother never hands over" {
+  var game = recorded(10)
+  game.play(game.apprenticeship(home, "Wei", "Grandmother"))
+  game.wait_until(each(10..=20))
+  expect game.refusal(:hand_over(home)) == :grandmother_stays
+    and game.worth(:hand_over(home)) is none
+}
+
+test "a pension counts no year after the thirtieth" {
+  var game = recorded(29)
+  game.play(game.apprenticeship(:tea_steps, "Hui II", "Qiu"))
+  game.play(:end_year)
+  expect game.family.cooks[game.id_of("Qiu")].person.last_year > 30
+  expect (game.price(:hand_over(:tea_steps)), game.worth(:hand_over(:tea_steps))) == (20, some(45))
+  game.play(:hand_over(:tea_steps))
+  game.play(:end_year)
+  expect (game.fortune(), game.deductions) == (47_727, 1_850)
+  expect earnings(game)[game.id_of("Hui II")] == 187
+}
+
+test "a worth counts an apprentice who will take over in another town" {
+  var game = recorded(24)
+  lesson = Move.retrain(:bell_hill, game.id_of("Hong"))
+  expect game.worth(lesson) == -361
+  game.play(game.apprenticeship(:lantern_city, "Mei", "Ting"))
+  expect game.worth(lesson) == -489
 }

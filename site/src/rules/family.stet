@@ -11,7 +11,7 @@ pub const grandmother: CookId = 0
 pub const grandmothers_last_year = 20
 
 // What's settled on the day that a cook joins. The years are their first and last at the stove, so
-// an apprentice is someone whose first year is still to come.
+// an apprentice is someone whose first year is still to come. Only a handover changes them.
 pub data Person { name: Text, hands: Hands, town: Town, first_year: Int, last_year: Int }
 
 pub data Cook {
@@ -113,6 +113,14 @@ pub fn Family.reteach(edit self, pupil: CookId, teacher: CookId) {
   }
 
   @cooks = List.filled_by(@cooks.size, id => @after_lesson(id, pupil, teacher))
+}
+
+// Retires a cook before `year`, and gives their stove to an apprentice from that year.
+pub fn Family.hand_over(edit self, cook: CookId, apprentice: CookId, year: Int) {
+  require cook < @cooks.size and apprentice < @cooks.size and year >= 1
+
+  @cooks[cook].person.last_year = year - 1
+  @cooks[apprentice].person.first_year = year
 }
 
 fn Family.after_lesson(self, id: CookId, pupil: CookId, teacher: CookId) -> Cook {

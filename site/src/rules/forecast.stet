@@ -9,6 +9,7 @@ import ./towns { Town }
 // The changes are in coins a year for the whole chain, once travelers have tried the new recipe.
 pub data Forecast {
   teacher: Cook,
+  shown: Recipe,
   pupil: Person,
   recipe: Recipe,
   from_locals: Int,
@@ -17,28 +18,43 @@ pub data Forecast {
 
 pub fn Forecast.gain(self) -> Int { @from_locals + @from_travelers }
 
-// This is none for a move that teaches nobody. It doesn't ask whether the move is allowed.
+// This is none for a move that has no pupil. It doesn't ask whether the move is allowed. An
+// apprentice is counted as if they had the stove today.
 pub fn forecast(game: Game, move: Move) -> Forecast? {
   (town, pupil) = match move {
     :hire(at, applicant, _) | :take_apprentice(at, applicant, _) =>
       (at, game.applicants(at)[applicant])
     :visit_home(at) | :retrain(at, _) => (at, game.family.cooks[try game.working_cook(at)].person)
+    :hand_over(at) => (at, game.family.cooks[try game.apprentice(at)].person)
     :end_year => return none
   }
 
-  teacher = try game.family.cooks.get(try move.teacher())
-  recipe = pupil.hands.reproduce(teacher.recipe())
+  (teacher, shown) = try lesson_behind(game, move)
+  recipe = pupil.hands.reproduce(shown)
   var menus = game.menus()
   (locals_before, travelers_before) = settled_trade(game, town, menus)
   menus[town] = recipe
   (locals, travelers) = settled_trade(game, town, menus)
   Forecast {
     teacher,
+    shown,
     pupil,
     recipe,
     from_locals: locals - locals_before,
     from_travelers: travelers - travelers_before,
   }
+}
+
+// The teacher, and what they show. An apprentice has had their lesson by the time of a handover,
+// and their teacher may have changed recipe since.
+fn lesson_behind(game: Game, move: Move) -> (Cook, Recipe)? {
+  if move is :hand_over(town) {
+    apprentice = game.family.cooks[try game.apprentice(town)]
+    return (game.family.cooks[try apprentice.teacher], apprentice.shown)
+  }
+
+  teacher = try game.family.cooks.get(try move.teacher())
+  (teacher, teacher.recipe())
 }
 
 // The best worth comes first. Ties go by the yearly figure, and then by the teacher's town.
@@ -60,7 +76,7 @@ pub fn offer_is_honored(take game: Game, move: Move) -> Bool {
   offer = forecast(game, move)
   game.play(move) catch _ { return true }
   match move {
-    :hire(town, _, _) | :visit_home(town) | :retrain(town, _) =>
+    :hire(town, _, _) | :visit_home(town) | :retrain(town, _) | :hand_over(town) =>
       offer is some(shown) and game.menus().get(town) == shown.recipe
     :take_apprentice(town, _, _) => offer is some(shown)
       and game.apprentice(town).map(id => game.family.cooks[id].recipe()) == shown.recipe

@@ -193,6 +193,12 @@ pub fn Game.local_teachers(self, town: Town) -> List<CookId> {
 pub fn Game.price(self, move: Move) -> Int {
   claim result >= 0
   claim if move == :end_year { result == 0 }
+  claim if move is :take_apprentice(_, _, _) { result == 100 }
+  claim every id, cook in @family.cooks {
+    if move is :hand_over(town) and @cooks_in(id, town) {
+      result == 20 * (min(cook.person.last_year, 30) - @year + 1)
+    }
+  }
 
   match move {
     :hire(town, _, _) => if @latest_cook(town) is none {
@@ -203,6 +209,7 @@ pub fn Game.price(self, move: Move) -> Int {
     :visit_home(town) => moves.visit_price(town)
     :retrain(_, _) => moves.retraining_price
     :take_apprentice(_, _, _) => moves.apprentice_price
+    :hand_over(town) => moves.pension(@stove_free_from(town) - @year)
     :end_year => 0
   }
 }
@@ -219,6 +226,7 @@ pub fn Game.refusal(self, move: Move) -> Refusal? {
     :retrain(town, teacher) if @traveling_teachers().has(teacher) => @lesson_refusal(town, teacher)
     :retrain(_, _) => some(Refusal.out_of_reach)
     :take_apprentice(town, applicant, teacher) => @apprentice_refusal(town, applicant, teacher)
+    :hand_over(town) => @handover_refusal(town)
     :end_year => none
   }
 
@@ -280,6 +288,13 @@ fn Game.lesson_refusal(self, town: Town, teacher: CookId) -> Refusal? {
   if @is_busy(pupil) { @busy_refusal(pupil) } else { @busy_refusal(teacher) }
 }
 
+fn Game.handover_refusal(self, town: Town) -> Refusal? {
+  cook = @working_cook(town) else return :no_cook
+  apprentice = @apprentice(town) else return :no_apprentice
+  if cook == grandmother { return :grandmother_stays }
+  if @is_busy(apprentice) { @busy_refusal(apprentice) } else { @busy_refusal(cook) }
+}
+
 pub fn Game.is_busy(self, id: CookId) -> Bool { @busy.has(id) }
 
 fn Game.busy_refusal(self, id: CookId) -> Refusal? {
@@ -300,7 +315,8 @@ pub fn Game.play(edit self, move: Move) {
   claim if succeeds {
     @fortune() - old @fortune() == match move {
       :hire(_, _, _) => 0
-      :visit_home(_) | :retrain(_, _) | :take_apprentice(_, _, _) => -(old @price(move))
+      :visit_home(_) | :retrain(_, _) | :take_apprentice(_, _, _) | :hand_over(_) =>
+        -(old @price(move))
       :end_year => (old @takings()).sum(line => line.coins)
     }
   }
@@ -310,9 +326,11 @@ pub fn Game.play(edit self, move: Move) {
     succeeds and @year == old @year + 1 and @coins >= old @coins
   }
 
-  // Nobody leaves the family, and nobody's hands change.
+  // Nobody leaves the family, and nobody's hands change. Only a handover changes anyone's years.
   claim @family.cooks.size >= old @family.cooks.size
-  claim every id, before in old @family.cooks { @family.cooks[id].person == before.person }
+  claim every id, before in old @family.cooks {
+    @family.cooks[id].person == if succeeds { old @person_after(id, move) } else { before.person }
+  }
 
   // A hire or an apprenticeship adds the applicant who was chosen, and no other move adds anyone.
   claim if succeeds and move is :hire(town, applicant, _) | :take_apprentice(town, applicant, _) {
@@ -349,7 +367,7 @@ pub fn Game.play(edit self, move: Move) {
     }
   }
 
-  // A lesson leaves the family just as its card supposed, and the year's end pays what was due.
+  // A move leaves the family just as its card supposed, and the year's end pays what was due.
   claim if succeeds and move != :end_year {
     old @supposing(move) is some(supposed) and identical(supposed.family, @family)
   }
@@ -391,6 +409,7 @@ fn Game.carry_out(edit self, move: Move) {
       @hire(town, applicant, teacher)
     :visit_home(town) => @give_lesson(town, grandmother)
     :retrain(town, teacher) => @give_lesson(town, teacher)
+    :hand_over(town) => @hand_over(town)
     :end_year => @end_year()
   }
 }
@@ -429,6 +448,15 @@ fn Game.give_lesson(edit self, town: Town, teacher: CookId) {
   pupil = @working_cook(town) else panic("a lesson with no pupil is refused")
   @busy += [teacher, pupil]
   @family.reteach(pupil, teacher)
+}
+
+fn Game.hand_over(edit self, town: Town) {
+  proved require not @is_over() and @handover_refusal(town) is none
+
+  cook = @working_cook(town) else panic("a handover with no cook is refused")
+  apprentice = @apprentice(town) else panic("a handover with no apprentice is refused")
+  @busy += [cook, apprentice]
+  @family.hand_over(cook, apprentice, @year)
 }
 
 // What each open branch will take if the year ends now.

@@ -11,13 +11,14 @@ pub type Move =
   | visit_home(town: Town)
   | retrain(town: Town, teacher: CookId)
   | take_apprentice(town: Town, applicant: ApplicantNumber, teacher: CookId)
+  | hand_over(town: Town)
   | end_year
 
 pub fn Move.teacher(self) -> CookId? {
   match self {
     :hire(_, _, teacher) | :retrain(_, teacher) | :take_apprentice(_, _, teacher) => teacher
     :visit_home(_) => family.grandmother
-    :end_year => none
+    :hand_over(_) | :end_year => none
   }
 }
 
@@ -30,6 +31,8 @@ pub fn opening_price(town: Town, branches: Size) -> Int { 22 * town.households *
 
 pub fn visit_price(town: Town) -> Int { 30 * town.roads_from_home }
 
+pub fn pension(years_left: Int) -> Int { 20 * years_left }
+
 pub type Refusal =
   | game_over
   | no_cook
@@ -40,6 +43,7 @@ pub type Refusal =
   | own_descendant
   | too_late
   | has_apprentice
+  | no_apprentice
   | leaves_too_soon
   | busy(name: Text)
   | too_poor(shortfall: Int)
@@ -55,6 +59,7 @@ pub fn Refusal.message(self, has_next_year: Bool) -> Text {
     :own_descendant => "Nobody can learn from their own descendant."
     :too_late => "It's too late to take an apprentice."
     :has_apprentice => "That branch already has an apprentice."
+    :no_apprentice => "That branch has no apprentice."
     :leaves_too_soon => "They would leave too soon."
     :busy(name) if has_next_year => "{name} is busy until next year."
     :busy(name) => "{name} is busy for the rest of the year."

@@ -1,12 +1,12 @@
 // What an offer would come to, which is found by playing it out in a copy of the game.
 part of game
 
-// What a visit home or a retraining adds to the final fortune, if no other move is made. It's none
-// for other moves, and for a lesson that needs more than coins or somebody's time.
+// What a visit home, a retraining or a handover adds to the final fortune, if no other move is
+// made. It's none for other moves, and for one that needs more than coins or somebody's time.
 pub fn Game.worth(self, move: Move) -> Int? {
-  if move is not :visit_home(_) | :retrain(_, _) { return none }
-  taught = try @supposing(move)
-  taught.final_fortune() - @price(move) - @final_fortune()
+  if move is not :visit_home(_) | :retrain(_, _) | :hand_over(_) { return none }
+  changed = try @supposing(move)
+  changed.final_fortune() - @price(move) - @final_fortune()
 }
 
 // What a hire adds to this year's takings. It's none for other moves, and for a hire that needs
@@ -41,7 +41,7 @@ fn Game.final_fortune(self) -> Int {
   game.fortune()
 }
 
-// Nothing calls the next two. This claims that a lesson changes the final fortune by its worth.
+// Nothing calls the next two. This claims that a move changes the final fortune by its worth.
 pub fn worth_is_honored(take game: Game, move: Move) -> Bool {
   claim result
 

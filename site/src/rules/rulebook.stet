@@ -52,6 +52,12 @@ spec fn Game.could_follow(self, town: Town, applicant: ApplicantNumber) -> Bool 
   }
 }
 
+// Whether a town has an apprentice and a cook other than Grandmother, who both have time.
+spec fn Game.has_free_pair(self, town: Town) -> Bool {
+  (any id in 1..@family.cooks.size { @cooks_in(id, town) and not @busy.has(id) })
+    and any id in 1..@family.cooks.size { @waits_in(id, town) and not @busy.has(id) }
+}
+
 spec fn Game.allows(self, move: Move) -> Bool {
   @year <= 30 and @price(move) <= @coins and match move {
     :hire(town, _, teacher) => @can_teach_in(teacher, town)
@@ -68,6 +74,7 @@ spec fn Game.allows(self, move: Move) -> Bool {
       and not @busy.has(teacher)
       and @could_follow(town, applicant)
       and every id, _ in @family.cooks { not @waits_in(id, town) }
+    :hand_over(town) => @has_free_pair(town)
     :end_year => true
   }
 }
@@ -80,6 +87,18 @@ spec fn Game.pupil_of(self, move: Move) -> CookId? {
   }
 }
 
+// A handover ends the cook's stay with last year, and begins the apprentice's with this one.
+spec fn Game.person_after(self, id: CookId, move: Move) -> Person {
+  require id < @family.cooks.size
+
+  person = @family.cooks[id].person
+  match move {
+    :hand_over(town) if @cooks_in(id, town) => Person { ..person, last_year: @year - 1 }
+    :hand_over(town) if @waits_in(id, town) => Person { ..person, first_year: @year }
+    else => person
+  }
+}
+
 // Whether a cook would give or take this move's lesson. A new cook gets the next id.
 spec fn Game.attends(self, id: CookId, move: Move) -> Bool {
   match move {
@@ -87,6 +106,7 @@ spec fn Game.attends(self, id: CookId, move: Move) -> Bool {
       id == teacher or id == @family.cooks.size
     :visit_home(town) => id == grandmother or @cooks_in(id, town)
     :retrain(town, teacher) => id == teacher or @cooks_in(id, town)
+    :hand_over(town) => @cooks_in(id, town) or @waits_in(id, town)
     :end_year => false
   }
 }

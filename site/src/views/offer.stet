@@ -25,7 +25,7 @@ pub view Offer(game: Game, town: Town, move: Move, on.accept) {
       }
     </hgroup>
     <div class="sum" aria-hidden="true">
-      <DumplingIcon recipe={outcome.teacher.recipe()} size={42}/>
+      <DumplingIcon recipe={outcome.shown} size={42}/>
       "×"
       <Hand hands={pupil.hands} size={72}/>
       "="
