@@ -15,6 +15,11 @@ test "a game that was saved by the first version still ends as it did" {
   expect (game.year, game.fortune(), game.coins) == (31, 48_402, 34_782)
 }
 
+test "an apprenticeship and a handover keep the words that they're saved in" {
+  text = `{"moves": [{"hire": ["plum_ford", 0, 0]}, "end_year", "end_year", "end_year", {"take_apprentice": ["plum_ford", 1, 0]}, "end_year", {"hand_over": "plum_ford"}]}`
+  expect read(text)?.replay().working_cook(:plum_ford) == 2
+}
+
 test "saved text that breaks the rules isn't read" {
   expect read(json.encode(Diary { moves: [:hire(:heron_port, 0, 0)] })) is none
   expect read(`{"valley": 0}`) is none

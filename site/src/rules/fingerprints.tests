@@ -5,7 +5,7 @@ import json
 import ./diary { Diary }
 import ./game { Game }
 import ./moves
-import ./players { Player, play_at_random }
+import ./players { Player, play_at_random, play_with_apprentices }
 import ./recipe { Hands, Recipe }
 import ./towns { Town }
 import ./valley { Valley }
@@ -86,6 +86,25 @@ test "saved games come back with the same cooks, ledger, purse and fortune" {
   }
 
   expect print.value == 10_949_492_743_762_751_401
+}
+
+test "saved games with apprentices and handovers come back the same too" {
+  set_time_limit(120s)
+  var print = Fingerprint {}, handovers = 0, promotions = 0
+  for valley in 1..=9999 by 400 {
+    (game, made) = play_with_apprentices(valley)
+    loaded =
+      diary.read(json.encode(Diary { valley, moves: made })) else panic("it should be readable")
+    expect loaded.replay() == game
+    print.add_game(game)
+    handovers += made.count(move => move is :hand_over(_))
+    promotions += made.count(move => move is :take_apprentice(_, _, _))
+      - Town.all.count(town => game.apprentice(town) is not none)
+  }
+
+  // Some apprentices were handed the stove, and some waited for it.
+  expect 0 < handovers < promotions
+  expect print.value == 5_481_334_537_937_946_901
 }
 
 test "each town keeps its prices and its roads" {

@@ -181,20 +181,73 @@ fn gap(a: [Int], b: [Int]) -> Int { [0, 1, 2, 3].sum(i => (a[i] - b[i]).abs()) }
 
 test "the ledger of a random game matches a plain model" {
   set_time_limit(120s)
-  game = players.play_at_random(each(1..=12)).0
+  number = each(1..=12)
+  (game, _) = if each(true, false) {
+    players.play_at_random(number)
+  } else {
+    players.play_with_apprentices(number)
+  }
+
   for line in game.ledger {
     expect line.coins == model_takings(game.valley, game.ledger, line)
   }
 }
 
-// Each year's takings from now to the end, if the cooks make these recipes until they retire.
-fn model_years(game: Game, recipes: [Recipe]) -> List<Int> {
+// Who cooks when, as README.md has it. This follows the moves, and knows nothing of first years.
+test "each year of a random game is credited to whoever a plain model has at the stove" {
+  set_time_limit(120s)
+  (game, made) = players.play_with_apprentices(each(1..=12))
+  var cooks = Map.of([home], town => (town, 0)), apprentices = Map<Town, Int>()
+  var last_years: List<Int> = [20], year = 1, paid = 0, credits = List<(Int, Town, Int)>()
+  for move in made {
+    match move {
+      :hire(town, applicant, _) => {
+        cooks[town] = last_years.size
+        last_years.push(year + game.valley.applicants(year, town)[applicant].years - 1)
+      }
+      :take_apprentice(town, applicant, _) => {
+        apprentices[town] = last_years.size
+        last_years.push(year + game.valley.applicants(year, town)[applicant].years - 1)
+        paid += 100
+      }
+      :hand_over(town) => {
+        cook = cooks.get(town) else panic("a handover needs a cook")
+        paid += 20 * (min(30, last_years[cook]) - year + 1)
+        cooks[town] = apprentices.swap_remove(town) else panic("a handover needs an apprentice")
+      }
+      :visit_home(town) => paid += 30 * town.roads_from_home
+      :retrain(_, _) => paid += 200
+      :end_year => {
+        for town in Town.all {
+          cook = cooks.get(town) else continue
+          credits.push((year, town, cook))
+          if last_years[cook] > year { continue }
+          _ = cooks.swap_remove(town)
+          if apprentices.swap_remove(town) is some(next) { cooks[town] = next }
+        }
+
+        year += 1
+      }
+    }
+  }
+
+  expect game.ledger.map(line => (line.year, line.town, Int(line.cook))) == credits
+  expect game.fortune() == game.ledger.sum(line => line.coins) - paid
+}
+
+// Each year's takings from now to the end, if the cooks make these recipes until they retire, and
+// their apprentices then take over. The cook in `handed_over` retires at once.
+fn model_years(game: Game, recipes: [Recipe], handed_over: Town? = none) -> List<Int> {
   var lines = game.ledger.filter(line => line.year == game.year - 1), totals = List<Int>()
   for year in game.year..=30 {
     year_before = replace(edit lines, [])
-    for id, cook in game.family.cooks {
-      if cook.person.last_year < year { continue }
-      line = Takings { year, town: cook.person.town, cook: id, served: recipes[id], coins: 0 }
+    for town in Town.all {
+      cook = if town == handed_over { none } else { game.working_cook(town) }
+      id = [cook, game.apprentice(town)]
+          .filter_map(it => it)
+          .first_where(it => game.family.cooks[it].person.last_year >= year)
+        else continue
+      line = Takings { year, town, cook: id, served: recipes[id], coins: 0 }
       lines.push(Takings { ..line, coins: model_takings(game.valley, year_before, line) })
     }
 
@@ -217,14 +270,16 @@ fn lessons_on_offer(game: Game) -> List<(CookId, Move)> {
   lessons
 }
 
-// Four random games, as they stood before each move.
+// Eight random games, as they stood before each move. Half of them have apprentices.
 fn moments_of_random_games() -> List<Game> {
   var moments = List<Game>()
   for number in 1..=4 {
-    var game = Game(number)
-    for move in players.play_at_random(number).1 {
-      moments.push(game)
-      game.play(move)
+    for (_, made) in [players.play_at_random(number), players.play_with_apprentices(number)] {
+      var game = Game(number)
+      for move in made {
+        moments.push(game)
+        game.play(move)
+      }
     }
   }
 
@@ -242,6 +297,24 @@ test "every lesson's worth in a random game matches a plain model, even if it ha
       teacher = move.teacher() else panic("a lesson has a teacher")
       taught[pupil] = game.family.cooks[pupil].person.hands.reproduce(recipes[teacher])
       expect game.worth(move) == model_years(game, taught).sum() - without - game.price(move)
+      refusals.push(game.refusal(move))
+    }
+  }
+
+  expect refusals.has(none)
+  expect refusals.any(it => it is some(:busy(_))) and refusals.any(it => it is some(:too_poor(_)))
+}
+
+test "every handover's worth in a random game matches the model, even if it has to wait" {
+  set_time_limit(120s)
+  var refusals = List<Refusal?>()
+  for game in moments_of_random_games() {
+    recipes = game.family.cooks.map(cook => cook.recipe())
+    for town in Town.all {
+      if game.apprentice(town) is none or game.working_cook(town) == grandmother { continue }
+      move = Move.hand_over(town)
+      gain = model_years(game, recipes, handed_over: town).sum() - model_years(game, recipes).sum()
+      expect game.worth(move) == gain - game.price(move)
       refusals.push(game.refusal(move))
     }
   }

@@ -24,6 +24,22 @@ pub fn allowed_lessons(game: Game) -> List<Move> {
   candidates.filter(move => game.refusal(move) is none)
 }
 
+// These are apart from the lessons, since the games in fingerprints.tests are drawn from those.
+fn allowed_apprenticeships(game: Game) -> List<Move> {
+  var candidates = List<Move>()
+  for town in Town.all {
+    for teacher in game.local_teachers(town) {
+      for applicant in 0..3 { candidates.push(:take_apprentice(town, applicant, teacher)) }
+    }
+  }
+
+  candidates.filter(move => game.refusal(move) is none)
+}
+
+fn allowed_handovers(game: Game) -> List<Move> {
+  Town.all.map(town => Move.hand_over(town)).filter(move => game.refusal(move) is none)
+}
+
 fn vacancies(game: Game) -> List<Move> {
   if game.year > 26 { return [] }
   allowed_lessons(game)
@@ -65,6 +81,25 @@ pub fn play_at_random(valley: ValleyNumber) -> (Game, List<Move>) {
   while not game.is_over() {
     lesson = if rng.chance(0.55) { rng.choice(allowed_lessons(game)) } else { none }
     move = lesson else Move.end_year
+    game.play(move) catch refusal { panic("{refusal.message(game.has_next_year())}") }
+    made.push(move)
+  }
+
+  (game, made)
+}
+
+// The same, with apprentices and handovers among the moves.
+pub fn play_with_apprentices(valley: ValleyNumber) -> (Game, List<Move>) {
+  var game = Game(valley), made = List<Move>(), rng = random.new(valley)
+  while not game.is_over() {
+    choices = match rng.below(10) {
+      0..=3 => allowed_lessons(game)
+      4..=5 => allowed_apprenticeships(game)
+      6 => allowed_handovers(game)
+      else => []
+    }
+
+    move = rng.choice(choices) else Move.end_year
     game.play(move) catch refusal { panic("{refusal.message(game.has_next_year())}") }
     made.push(move)
   }
