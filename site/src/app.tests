@@ -2,8 +2,7 @@ import test_tabs { BrowserTab, css, open_blank_tab, open_tab }
 import ./rules/family { Family }
 import ./rules/moves { Move }
 import ./rules/players { Player }
-import ./rules/towns { Town }
-import ./visits { open_after, three_branches, years }
+import ./visits { open_after, open_offers, three_branches, years }
 
 with test_tabs
 
@@ -21,7 +20,7 @@ test "a save from another valley has the applicants and the ending that it alway
     (9999, ["Rong", "Fang", "Ning"], "2,970", "2,902"),
   )
   tab = open_after([], valley: valley)
-  open_errand(tab, :plum_ford, "first")
+  open_offers(tab, :plum_ford, "Open a branch")
   expect tab.texts(css(".offer button")) == applicants.map(name => "Hire {name} for 132")
 
   ended = open_after([:hire(:plum_ford, 0, 0)] + years(30), valley: valley)
@@ -137,25 +136,21 @@ fn make_move(tab: BrowserTab, move: Move, family: Family) {
   match move {
     :end_year => tab.click("End the year")
     :hire(town, applicant, teacher) => {
-      open_errand(tab, town, "first")
+      tab.press_in(css("#town-{town.name}"), "enter")
+      tab.click(css(".errands .primary"))
       tab.click("Taught by {family.name(teacher)}")
       tab.click(css(".offer:nth-child({applicant + 1}) button"))
     }
     :visit_home(town) => {
-      open_errand(tab, town, "first")
+      open_offers(tab, town, "Visit home")
       tab.click(css(".offer button"))
     }
     :retrain(town, teacher) => {
-      open_errand(tab, town, "last")
+      open_offers(tab, town, "Retrain")
       tab.click("Learn from {family.name(teacher)} for 200")
     }
     :take_apprentice(_, _, _) | :hand_over(_) => panic("this player takes no apprentices")
   }
-}
-
-fn open_errand(tab: BrowserTab, town: Town, which: Str) {
-  tab.press_in(css("#town-{town.name}"), "enter")
-  tab.click(css(".errands button:{which}-child"))
 }
 
 test "random clicking breaks nothing" {

@@ -65,5 +65,5 @@ test "the key that opens a dialog changes nothing if it's pressed again" {
     tab.close()
   }
 
-  expect dialogs == 4
+  expect dialogs == 5
 }

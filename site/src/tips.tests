@@ -38,7 +38,7 @@ test "whatever Tab reaches shows its tip, in every picture and in both direction
 test "a tip that Tab scrolled to is still put away by Escape, or by the player's own scroll" {
   tab = open_after(recorded_until(8))
   tab.resize(1366, 600)
-  tab.focus(css("#town-heron_port"))
+  tab.focus("Take an apprentice · 100")
   expect missed_tips(tab, "tab", 1) == [] and tab.count(role(:tooltip)) == 1
   if each(true, false) { tab.press("escape") } else { tab.scroll_by(css("main"), 0.0, -20.0) }
   wait(1s)

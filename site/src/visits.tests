@@ -1,8 +1,9 @@
 // Opens the page partway through a game.
 import json
-import test_tabs { BrowserTab, open_blank_tab }
+import test_tabs { BrowserTab, css, open_blank_tab }
 import ./rules/diary { Diary }
 import ./rules/moves { Move }
+import ./rules/towns { Town }
 import ./rules/valley { ValleyNumber }
 
 pub fn open_after(moves: List<Move>, valley: ValleyNumber = 45) -> BrowserTab {
@@ -10,6 +11,13 @@ pub fn open_after(moves: List<Move>, valley: ValleyNumber = 45) -> BrowserTab {
   tab.store(:local, "diary", json.encode(Diary { valley, moves }))
   tab.visit("/")
   tab
+}
+
+// `errand` is how its button begins, which is followed by a price.
+pub fn open_offers(tab: BrowserTab, town: Town, errand: Str) {
+  tab.press_in(css("#town-{town.name}"), "enter")
+  labels = tab.texts(css(".errands button"))
+  tab.click(labels.first_where(label => label.starts_with(errand)) else panic("no {errand} button"))
 }
 
 // Leads to year 4 in the first valley. The page tests' figures were worked out by hand from the

@@ -22,6 +22,7 @@ pub fn Forecast.gain(self) -> Int { @from_locals + @from_travelers }
 // apprentice is counted as if they had the stove today.
 pub fn forecast(game: Game, move: Move) -> Forecast? {
   (town, pupil) = match move {
+    :take_apprentice(at, _, _) if game.working_cook(at) is none => return none
     :hire(at, applicant, _) | :take_apprentice(at, applicant, _) =>
       (at, game.applicants(at)[applicant])
     :visit_home(at) | :retrain(at, _) => (at, game.family.cooks[try game.working_cook(at)].person)
@@ -43,6 +44,12 @@ pub fn forecast(game: Game, move: Move) -> Forecast? {
     from_locals: locals - locals_before,
     from_travelers: travelers - travelers_before,
   }
+}
+
+// The yearly figure on a move's card. Somebody who would never have the stove has none.
+pub fn yearly_figure(game: Game, move: Move) -> Int? {
+  if not game.has_next_year() or game.refusal(move) == :leaves_too_soon { return none }
+  forecast(game, move)?.gain()
 }
 
 // The teacher, and what they show. An apprentice has had their lesson by the time of a handover,

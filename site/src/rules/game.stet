@@ -246,6 +246,11 @@ pub fn Game.is_conceivable(self, move: Move) -> Bool {
   @refusal(move) is none | some(:busy(_)) | some(:too_poor(_))
 }
 
+// Whether a town has room for an apprentice, even if none of this year's applicants would do.
+pub fn Game.wants_apprentice(self, town: Town) -> Bool {
+  @has_next_year() and @working_cook(town) is not none and @apprentice(town) is none
+}
+
 pub fn Game.retrainings(self, town: Town) -> List<Move> {
   @traveling_teachers().map(id => Move.retrain(town, id)).filter(move => @is_conceivable(move))
 }

@@ -20,10 +20,11 @@ pub view Errands(game: Game, town: Town) {
 }
 
 table label(errand: Errand, is_shuttered: Bool) -> Str {
-  :hire       | false => "Open a branch"
-  :hire       | true  => "Hire a successor"
-  :visit_home | _     => "Visit home"
-  :retrain    | _     => "Retrain"
+  :hire            | false => "Open a branch"
+  :hire            | true  => "Hire a successor"
+  :visit_home      | _     => "Visit home"
+  :retrain         | _     => "Retrain"
+  :take_apprentice | _     => "Take an apprentice"
 }
 
 // One of an errand's moves, which all cost the same. It's none if the errand makes no sense here.
@@ -32,6 +33,10 @@ fn example_move(game: Game, town: Town, errand: Errand) -> Move? {
     :hire => game.local_teachers(town).map(teacher => Move.hire(town, 0, teacher))
     :visit_home => [:visit_home(town)]
     :retrain => game.retrainings(town)
+    // This is offered even if every applicant would leave too soon, and their cards then say so.
+    :take_apprentice if game.wants_apprentice(town) =>
+      return game.working_cook(town).map(cook => Move.take_apprentice(town, 0, cook))
+    :take_apprentice => []
   }
 
   moves.first_where(move => game.is_conceivable(move))

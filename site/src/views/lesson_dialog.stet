@@ -32,7 +32,7 @@ pub view LessonDialog(game: Game, town: Town, errand: Errand, on.close) {
       if errand == :hire and game.has_next_year() { "Three others will apply next year. " }
       "{town.label} likes it {flavor_of(game.valley.taste(town)).name} (◆)."
     </p>
-    if errand == :hire {
+    if errand is :hire | :take_apprentice {
       <TeacherChoice game={game} town={town} chosen={edit @teacher}/>
     } else if game.working_cook(town) is some(id) {
       pupil = game.family.cooks[id].person
@@ -65,20 +65,24 @@ fn title(town: Town, errand: Errand) -> Text {
     :hire => "Who will cook in {town.label}?"
     :visit_home => "A visit home"
     :retrain => "Who will retrain the cook in {town.label}?"
+    :take_apprentice => "Who will be the apprentice in {town.label}?"
   }
 }
 
 table explanation(errand: Errand) -> Str {
-  :hire       => "Each would copy the teacher with their own hands."
-  :visit_home => "Grandmother shows the recipe afresh, though the cook's hands are what they always were."
-  :retrain    => "The cook starts over from a new teacher's recipe. Their own pupils carry on as before."
+  :hire            => "Each would copy the teacher with their own hands."
+  :visit_home      => "Grandmother shows the recipe afresh, though the cook's hands are what they always were."
+  :retrain         => "The cook starts over from a new teacher's recipe. Their own pupils carry on as before."
+  :take_apprentice => "An apprentice learns now, and must stay longer than today's cook, or to the end. The figures compare them at the stove with that cook."
 }
 
 fn offers(game: Game, town: Town, errand: Errand, teacher: CookId?) -> List<Move> {
   match errand {
     :hire if teacher is some(id) =>
       List.filled_by(applicants_per_town, number => Move.hire(town, number, id))
-    :hire => []
+    :take_apprentice if teacher is some(id) =>
+      List.filled_by(applicants_per_town, number => Move.take_apprentice(town, number, id))
+    :hire | :take_apprentice => []
     :visit_home => [:visit_home(town)]
     :retrain => ranked_retrainings(game, town)
   }

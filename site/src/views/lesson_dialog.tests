@@ -58,7 +58,7 @@ test "a visit home takes out the teacher's drift, and leaves the cook's own" {
 test "retraining offers no descendant as a teacher" {
   tab = open_after(three_branches)
   tab.click("Plum Ford")
-  expect tab.texts(css(".errands button")) == ["Visit home · 30"]
+  expect tab.texts(css(".errands button")) == ["Visit home · 30", "Take an apprentice · 100"]
 }
 
 test "a former pupil can retrain their teacher" {

@@ -1,6 +1,6 @@
 import ../rules/flavor { describe }
-import ../rules/forecast { Forecast, forecast }
-import ../rules/game { Game }
+import ../rules/forecast { Forecast, forecast, yearly_figure }
+import ../rules/game { Game, last_year }
 import ../rules/moves { Move }
 import ../rules/towns { Town }
 import ./dumpling { DumplingIcon }
@@ -13,7 +13,11 @@ pub view Offer(game: Game, town: Town, move: Move, on.accept) {
   outcome = forecast(game, move) else return
   (pupil, teacher) = (outcome.pupil, outcome.teacher.person)
   refusal = game.refusal(move)
-  label = if move is :hire(_, _, _) { "Hire {pupil.name}" } else { "Learn from {teacher.name}" }
+  label = match move {
+    :hire(_, _, _) => "Hire {pupil.name}"
+    :take_apprentice(_, _, _) => "Take {pupil.name}"
+    else => "Learn from {teacher.name}"
+  }
 
   <article class="sheet offer">
     <hgroup>
@@ -33,6 +37,9 @@ pub view Offer(game: Game, town: Town, move: Move, on.accept) {
     </div>
     <p class="outcome">{describe(outcome.recipe)}</p>
     <RecipeBars recipe={outcome.recipe} taste={game.valley.taste(town)}/>
+    if move is :take_apprentice(_, _, _) and pupil.first_year <= last_year {
+      <p class="note falls-free">"The stove falls free in year {pupil.first_year}."</p>
+    }
     <Figures game={game} move={move} outcome={outcome}/>
     <button class="primary" disabled={refusal is not none} on.click={on.accept()}>
       "{label} for {game.price(move).with_commas()}"
@@ -44,23 +51,20 @@ pub view Offer(game: Game, town: Town, move: Move, on.accept) {
 }
 
 // A lesson leads with its worth, and a hire with its yearly figure while there's a year to come.
+// Nothing leads an apprentice's card, since what it comes to depends on when they get the stove.
 view Figures(game: Game, move: Move, outcome: Forecast) {
-  looks_ahead = game.has_next_year()
-
   <p class="forecast">
     if game.worth(move) is some(worth) {
       <Figure change={worth} leads={true}>"Worth {signed(worth)}"</Figure>
     }
-    if looks_ahead {
-      <Figure change={outcome.gain()} leads={move is :hire(_, _, _)}>
-        "{signed(outcome.gain())} a year"
-      </Figure>
+    if yearly_figure(game, move) is some(gain) {
+      <Figure change={gain} leads={move is :hire(_, _, _)}>"{signed(gain)} a year"</Figure>
       <span class="note">
         "{signed(outcome.from_locals)} from locals, {signed(outcome.from_travelers)} from travelers"
       </span>
     }
     if game.brings_this_year(move) is some(coins) {
-      <Figure change={coins} leads={not looks_ahead}>"{signed(coins)} this year"</Figure>
+      <Figure change={coins} leads={not game.has_next_year()}>"{signed(coins)} this year"</Figure>
     }
   </p>
 }

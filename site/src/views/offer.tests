@@ -2,16 +2,9 @@ import random
 import test_tabs { BrowserTab, css }
 import ../rules/diary { Diary }
 import ../rules/players { Player, allowed_lessons }
-import ../visits { open_after, recorded_until, three_branches, years }
+import ../visits { open_after, open_offers, recorded_until, three_branches, years }
 
 with test_tabs
-
-// `errand` is how its button begins, which is followed by a price.
-fn open_offers(tab: BrowserTab, town: Town, errand: Str) {
-  tab.press_in(css("#town-{town.name}"), "enter")
-  labels = tab.texts(css(".errands button"))
-  tab.click(labels.first_where(label => label.starts_with(errand)) else panic("no {errand} button"))
-}
 
 // The first word of each card's heading.
 fn names(tab: BrowserTab) -> List<Text> { tab.texts(css(".offer h3")).map(it => it.cut(' ').0) }

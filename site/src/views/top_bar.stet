@@ -29,7 +29,10 @@ pub view TopBar(game: Game) {
         <dt>"Year"</dt><dd>"{min(game.year, last_year)}" <small>" of {last_year}"</small></dd>
       </div>
       <div><dt>"Purse"</dt><dd>{game.coins.with_commas()}</dd></div>
-      <div tabindex="0" data-tip="Your score: all takings, less visits home and retraining">
+      <div
+        tabindex="0"
+        data-tip="Your score: all takings, less visits home, retraining, apprentices and pensions"
+      >
         <dt>"Fortune"</dt><dd>{game.fortune().with_commas()}</dd>
       </div>
     </dl>

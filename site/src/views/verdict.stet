@@ -21,7 +21,10 @@ pub view Verdict(game: Game) {
         <dt>"Faithful dumplings"</dt><dd>{(game.total_takings() - accidents).with_commas()}</dd>
       </div>
       <div><dt>"Accidents"</dt><dd>{accidents.with_commas()}</dd></div>
-      <div><dt>"Less visits and retraining"</dt><dd>{game.deductions.with_commas()}</dd></div>
+      <div>
+        <dt>"Less visits, retraining, apprentices and pensions"</dt>
+        <dd>{game.deductions.with_commas()}</dd>
+      </div>
       <div class="total"><dt>"Your fortune"</dt><dd>{game.fortune().with_commas()}</dd></div>
     </dl>
     if Rank.all.get(Int(rank) + 1) is some(next) {
