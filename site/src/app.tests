@@ -1,7 +1,7 @@
 import test_tabs { BrowserTab, css, open_blank_tab, open_tab }
 import ./rules/family { Family }
 import ./rules/moves { Move }
-import ./rules/players { Player }
+import ./rules/players { Player, play_with_apprentices }
 import ./visits { open_after, open_offers, three_branches, years }
 
 with test_tabs
@@ -132,6 +132,16 @@ test "a whole game that's played by clicking ends as the rules say" {
   expect tab.count(css(".place-card")) == expected.family.cooks.size - 1
 }
 
+test "a whole game with apprentices and handovers ends as the rules say too" {
+  set_time_limit(5m)
+  (expected, moves) = play_with_apprentices(45)
+  expect moves.any(move => move is :hand_over(_))
+  tab = open_tab("/")
+  for move in moves { make_move(tab, move, expected.family) }
+  expect tab.texts(css(".total dd")) == [expected.fortune().with_commas()]
+  expect tab.count(css(".place-card")) == expected.family.cooks.size - 1
+}
+
 fn make_move(tab: BrowserTab, move: Move, family: Family) {
   match move {
     :end_year => tab.click("End the year")
@@ -149,7 +159,15 @@ fn make_move(tab: BrowserTab, move: Move, family: Family) {
       open_offers(tab, town, "Retrain")
       tab.click("Learn from {family.name(teacher)} for 200")
     }
-    :take_apprentice(_, _, _) | :hand_over(_) => panic("this player takes no apprentices")
+    :take_apprentice(town, applicant, teacher) => {
+      open_offers(tab, town, "Take an apprentice")
+      tab.click("Taught by {family.name(teacher)}")
+      tab.click(css(".offer:nth-child({applicant + 1}) button"))
+    }
+    :hand_over(town) => {
+      open_offers(tab, town, "Hand over the stove")
+      tab.click(css(".offer button"))
+    }
   }
 }
 

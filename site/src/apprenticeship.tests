@@ -1,7 +1,8 @@
 // Raising a successor, as a player does it on the page.
 import test_tabs { BrowserTab, css, open_tab }
+import ./rules/diary
 import ./rules/towns { Town }
-import ./visits { open_after, open_offers, recorded_until }
+import ./visits { open_after, open_offers, recorded_until, years }
 
 with test_tabs
 
@@ -103,5 +104,91 @@ test "apprenticeships are withdrawn when the cook retires in another tab" {
   open_offers(second, :lantern_city, "Take an apprentice")
   expect second.count(css(".offer")) == 3
   first.click("End the year")
+  expect second.count(css(".offer")) == 0
+}
+
+// The page as it would be if the years were only ended from here on. The first tab is closed.
+fn only_end_the_years(tab: BrowserTab) -> BrowserTab {
+  saved = diary.read(tab.stored(:local, "diary") else "") else panic("a game is saved")
+  tab.close()
+  open_after(saved.moves + years(30 - saved.moves.count(move => move == :end_year)))
+}
+
+fn teachers(tab: BrowserTab, town: Town, errand: Str) -> List<Text> {
+  open_offers(tab, town, errand)
+  count = tab.count(css(".teachers button"))
+  names = List.filled_by(count, i => tab.name_of(css(".teachers button:nth-child({i + 1})")))
+  tab.press("escape")
+  names.map(name => name.replace("Taught by ", ""))
+}
+
+test "a handover waits for the apprentice's time, and shows its figures as if it were allowed" {
+  tab = open_after(recorded_until(18))
+  take_apprentice(tab, :heron_port, "Cai II", "Jie")
+  tab.click("Hand over the stove · 240")
+  expect tab.is_disabled("Hand over to Cai II for 240")
+  expect tab.texts(css(".forecast strong, .refusal"))
+    == ["Worth +834", "Cai II is busy until next year."]
+}
+
+test "an apprentice outlasts a reload, and only teaches once they've been handed the stove" {
+  tab = open_after(recorded_until(18))
+  take_apprentice(tab, :heron_port, "Cai II", "Jie")
+  tab.click("End the year")
+  tab.reload()
+  expect teachers(tab, :salt_marsh, "Open a branch") == ["Song", "Shu"]
+  open_offers(tab, :pine_fort, "Retrain")
+  expect tab.has_text(css("dialog"), "Learn from Shu") and not tab.has_text(css("dialog"), "Cai II")
+  tab.press("escape")
+
+  open_offers(tab, :heron_port, "Hand over the stove")
+  expect tab.texts(css(".forecast > *"))
+    == ["Worth +759", "+95 a year", "+53 from locals, +42 from travelers"]
+  expect tab.texts(css(".offer :is(.gain, .loss), .due")) == ["+1,591", "Worth +759"]
+  tab.click("Hand over to Cai II for 220")
+  expect tab.texts(css(".due")) == ["+1,678"]
+  expect teachers(tab, :salt_marsh, "Open a branch") == ["Song", "Cai II"]
+  open_offers(tab, :salt_marsh, "Open a branch")
+  expect tab.texts(css(".teachers small"))[1] == "busy"
+  tab.press("escape")
+
+  is_undone = each(false, true)
+  if is_undone {
+    tab.click("Undo")
+    expect tab.texts(css(".due")) == ["+1,591"]
+  }
+
+  expect only_end_the_years(tab).texts(css(".total dd"))
+    == [if is_undone { "27,344" } else { "28,103" }]
+}
+
+test "a handover in the last year has no yearly figure, and the verdict counts its pension" {
+  tab = open_after(recorded_until(29))
+  take_apprentice(tab, :tea_steps, "Hui II", "Qiu")
+  tab.click("End the year")
+  tab.click("Hand over the stove · 20")
+  expect tab.texts(css(".forecast > *")) == ["Worth +45"]
+  expect not tab.screen().contains("next year")
+  (choice, deductions, fortune, cook, earned) = each(
+    ("Hand over to Hui II for 20", "1,850", "47,727", "Hui II", "187"),
+    ("Not now", "1,830", "47,682", "Qiu", "0"),
+  )
+  tab.click(choice)
+  tab.click("End the year")
+  expect tab.texts(css(".sums dt"))[2] == "Less visits, retraining, apprentices and pensions"
+  expect tab.texts(css(".sums dd"))[2..] == [deductions, fortune]
+  cards = tab.texts(css(".place-card text"))
+  expect cards[cards.size - 2..] == ["Hui II", earned]
+  tab.click("Valley")
+  expect tab.texts(css("#town-tea_steps .tag"))[0].starts_with("{cook} +")
+}
+
+test "a handover that two tabs have open is only paid for once" {
+  (first, second) = (open_after(recorded_until(18)), open_tab("/"))
+  take_apprentice(first, :heron_port, "Cai II", "Jie")
+  first.click("End the year")
+  for tab in [first, second] { open_offers(tab, :heron_port, "Hand over the stove") }
+  expect second.count(css(".offer")) == 1
+  first.click("Hand over to Cai II for 220")
   expect second.count(css(".offer")) == 0
 }

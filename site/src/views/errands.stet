@@ -25,6 +25,7 @@ table label(errand: Errand, is_shuttered: Bool) -> Str {
   :visit_home      | _     => "Visit home"
   :retrain         | _     => "Retrain"
   :take_apprentice | _     => "Take an apprentice"
+  :hand_over | _ => "Hand over the stove"
 }
 
 // One of an errand's moves, which all cost the same. It's none if the errand makes no sense here.
@@ -37,6 +38,7 @@ fn example_move(game: Game, town: Town, errand: Errand) -> Move? {
     :take_apprentice if game.wants_apprentice(town) =>
       return game.working_cook(town).map(cook => Move.take_apprentice(town, 0, cook))
     :take_apprentice => []
+    :hand_over => [:hand_over(town)]
   }
 
   moves.first_where(move => game.is_conceivable(move))

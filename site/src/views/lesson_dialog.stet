@@ -22,7 +22,7 @@ pub view LessonDialog(game: Game, town: Town, errand: Errand, on.close) {
 
   <dialog.Dialog
     class="lesson"
-    class.single={errand == :visit_home}
+    class.single={errand is :visit_home | :hand_over}
     aria-labelledby="lesson-title"
     on.close={on.close()}
   >
@@ -66,6 +66,7 @@ fn title(town: Town, errand: Errand) -> Text {
     :visit_home => "A visit home"
     :retrain => "Who will retrain the cook in {town.label}?"
     :take_apprentice => "Who will be the apprentice in {town.label}?"
+    :hand_over => "Handing over the stove"
   }
 }
 
@@ -74,6 +75,7 @@ table explanation(errand: Errand) -> Str {
   :visit_home      => "Grandmother shows the recipe afresh, though the cook's hands are what they always were."
   :retrain         => "The cook starts over from a new teacher's recipe. Their own pupils carry on as before."
   :take_apprentice => "An apprentice learns now, and must stay longer than today's cook, or to the end. The figures compare them at the stove with that cook."
+  :hand_over => "The cook retires at once, with a pension for each year that they had left, and the apprentice cooks this year."
 }
 
 fn offers(game: Game, town: Town, errand: Errand, teacher: CookId?) -> List<Move> {
@@ -85,6 +87,7 @@ fn offers(game: Game, town: Town, errand: Errand, teacher: CookId?) -> List<Move
     :hire | :take_apprentice => []
     :visit_home => [:visit_home(town)]
     :retrain => ranked_retrainings(game, town)
+    :hand_over => [:hand_over(town)]
   }
 }
 

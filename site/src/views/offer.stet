@@ -16,6 +16,7 @@ pub view Offer(game: Game, town: Town, move: Move, on.accept) {
   label = match move {
     :hire(_, _, _) => "Hire {pupil.name}"
     :take_apprentice(_, _, _) => "Take {pupil.name}"
+    :hand_over(_) => "Hand over to {pupil.name}"
     else => "Learn from {teacher.name}"
   }
 
@@ -50,8 +51,8 @@ pub view Offer(game: Game, town: Town, move: Move, on.accept) {
   </article>
 }
 
-// A lesson leads with its worth, and a hire with its yearly figure while there's a year to come.
-// Nothing leads an apprentice's card, since what it comes to depends on when they get the stove.
+// A lesson or a handover leads with its worth, and a hire with its yearly figure while there's a
+// year to come. Nothing leads an apprentice's card, since that depends on when they get the stove.
 view Figures(game: Game, move: Move, outcome: Forecast) {
   <p class="forecast">
     if game.worth(move) is some(worth) {
