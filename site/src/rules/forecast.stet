@@ -52,6 +52,13 @@ pub fn yearly_figure(game: Game, move: Move) -> Int? {
   forecast(game, move)?.gain()
 }
 
+// The best of these moves' yearly figures. The last year has none, so it goes by that year's.
+pub fn best_figure(game: Game, choices: [Move]) -> Int? {
+  choices
+    .filter_map(move => if game.has_next_year() { yearly_figure(game, move) } else { game.brings_this_year(move) })
+    .max()
+}
+
 // The teacher, and what they show. An apprentice has had their lesson by the time of a handover,
 // and their teacher may have changed recipe since.
 fn lesson_behind(game: Game, move: Move) -> (Cook, Recipe)? {

@@ -2,7 +2,7 @@
 import widgets/dialog
 import ../rules/family { CookId }
 import ../rules/flavor { flavor_of }
-import ../rules/forecast { ranked_retrainings }
+import ../rules/forecast { best_figure, ranked_retrainings }
 import ../rules/game { Game }
 import ../rules/moves { Move }
 import ../rules/towns { Town }
@@ -10,7 +10,7 @@ import ../rules/valley { applicants_per_town }
 import ../session { Errand }
 import ./dumpling { DumplingIcon }
 import ./offer { Offer }
-import ./words { tenure }
+import ./words { signed, tenure }
 
 pub view LessonDialog(game: Game, town: Town, errand: Errand, on.close) {
   var teacher = first_free_teacher(game, town)
@@ -33,7 +33,7 @@ pub view LessonDialog(game: Game, town: Town, errand: Errand, on.close) {
       "{town.label} likes it {flavor_of(game.valley.taste(town)).name} (◆)."
     </p>
     if errand is :hire | :take_apprentice {
-      <TeacherChoice game={game} town={town} chosen={edit @teacher}/>
+      <TeacherChoice game={game} town={town} errand={errand} chosen={edit @teacher}/>
     } else if game.working_cook(town) is some(id) {
       pupil = game.family.cooks[id].person
       <p class="terms">
@@ -54,6 +54,7 @@ pub view LessonDialog(game: Game, town: Town, errand: Errand, on.close) {
         } else {
           "Figures are for the whole chain."
         }
+        if errand is :hire | :take_apprentice { " A teacher's figure is the best on their cards." }
       </p>
       <button on.click={on.close()}>"Not now"</button>
     </footer>
@@ -75,7 +76,7 @@ table explanation(errand: Errand) -> Str {
   :visit_home      => "Grandmother shows the recipe afresh, though the cook's hands are what they always were."
   :retrain         => "The cook starts over from a new teacher's recipe. Their own pupils carry on as before."
   :take_apprentice => "An apprentice learns now, and must stay longer than today's cook, or to the end. The figures compare them at the stove with that cook."
-  :hand_over => "The cook retires at once, with a pension for each year that they had left, and the apprentice cooks this year."
+  :hand_over       => "The cook retires at once, with a pension for each year that they had left, and the apprentice cooks this year."
 }
 
 fn offers(game: Game, town: Town, errand: Errand, teacher: CookId?) -> List<Move> {
@@ -96,13 +97,15 @@ fn first_free_teacher(game: Game, town: Town) -> CookId? {
   teachers.first_where(id => not game.is_busy(id)) else teachers.first()
 }
 
-view TeacherChoice(game: Game, town: Town, edit chosen: CookId?) {
+view TeacherChoice(game: Game, town: Town, errand: Errand, edit chosen: CookId?) {
   <div class="teachers" role="group" aria-label="Teacher">
     "Taught by"
     for id in game.local_teachers(town) {
       cook = game.family.cooks.get(id) else continue
+      best = best_figure(game, offers(game, town, errand, id))
       <button
         aria-label="Taught by {cook.person.name}"
+        aria-describedby={if best is none { none } else { some("best-of-{id}") }}
         aria-pressed={@chosen == id}
         on.click={@chosen = id}
       >
@@ -111,6 +114,7 @@ view TeacherChoice(game: Game, town: Town, edit chosen: CookId?) {
         <small>
           if game.is_busy(id) { "busy" } else { {cook.person.town.label} }
         </small>
+        if best is some(figure) { <b id="best-of-{id}">{signed(figure)}</b> }
       </button>
     }
   </div>

@@ -1,5 +1,5 @@
-import test_tabs { css, open_tab }
-import ../visits { open_after, three_branches, years }
+import test_tabs { BrowserTab, css, open_tab }
+import ../visits { open_after, open_offers, recorded_until, three_branches, years }
 
 with test_tabs
 
@@ -153,4 +153,36 @@ test "a dialog that the game's end put away doesn't come back in the next game" 
   first.click("New game")
   first.click("Start")
   expect second.count(css("dialog")) == 0
+}
+
+// Each teacher's name, with the figure on their button.
+fn teachers_figures(tab: BrowserTab) -> Text {
+  List
+    .filled_by(tab.count(css(".teachers button")), i => {
+      button = ".teachers button:nth-child({i + 1})"
+      ([tab.name_of(css(button)).replace("Taught by ", "")] + tab.texts(css("{button} b"))).join(
+        " "
+      )
+    })
+    .join(", ")
+}
+
+test "a teacher's button shows the best figure among their cards, if any has one" {
+  (year, town, errand, figures) = each(
+    (18, Town.heron_port, "Take", "Shu −71, Gang +34, Jie +95"),
+    (25, Town.lantern_city, "Hire", "Gang +585, Qing +598, Ting +506, Lei +513, Shu +543"),
+    (30, Town.heron_port, "Hire", "Shu +199, Kai +221, Jun II +101, Shu II +222"),
+    (1, Town.old_well, "Take", "Grandmother"),
+  )
+  tab = open_after(recorded_until(year))
+  open_offers(tab, town, errand)
+  expect teachers_figures(tab) == figures
+}
+
+test "a teacher who is busy has a figure all the same" {
+  tab = open_after([:hire(:plum_ford, 1, 0)])
+  open_offers(tab, :bell_hill, "Open a branch")
+  yearly = tab.texts(css(".forecast strong")).filter_map(text => text.cut(' ').0.to_int())
+  expect yearly.size == 3 and tab.texts(css(".teachers small")) == ["busy"]
+  expect teachers_figures(tab) == "Dai +{yearly.max() else 0}"
 }
