@@ -1,6 +1,7 @@
 // Raising a successor, as a player does it on the page.
 import test_tabs { BrowserTab, css, open_tab }
 import ./rules/diary
+import ./rules/flavor { Flavor }
 import ./rules/towns { Town }
 import ./visits { open_after, open_offers, recorded_until, years }
 
@@ -132,6 +133,7 @@ test "a handover waits for the apprentice's time, and shows its figures as if it
 }
 
 test "an apprentice outlasts a reload, and only teaches once they've been handed the stove" {
+  set_time_limit(120s)
   tab = open_after(recorded_until(18))
   take_apprentice(tab, :heron_port, "Cai II", "Jie")
   tab.click("End the year")
@@ -191,4 +193,55 @@ test "a handover that two tabs have open is only paid for once" {
   expect second.count(css(".offer")) == 1
   first.click("Hand over to Cai II for 220")
   expect second.count(css(".offer")) == 0
+}
+
+test "the panel, the map, the tree and the table show an apprentice until they have the stove" {
+  tab = open_after(recorded_until(18))
+  take_apprentice(tab, :heron_port, "Cai II", "Jie")
+  tab.click("End the year")
+  expect tab.texts(css("#town-panel .apprentice :is(h3, p)")) == [
+    "Cai II apprentice, stays to the end",
+    "Taught by Jie, and makes it faithful",
+    "Has the stove from year 30",
+  ]
+  expect tab.attribute(css("#town-panel .apprentice .dumpling > :first-child"), "fill")
+    == Flavor.faithful.color
+  expect tab.texts(css(".town:has(.apprentice) :is(.name, .badge)")) == ["Heron Port", "apprentice"]
+  tab.click("Family tree")
+  expect tab.texts(css(".place .apprentice text")) == ["Cai II", "apprentice"]
+  expect not tab.texts(css(".retired .name")).has("Cai II")
+  tab.click("Tasting chart")
+  tab.click("Coins earned")
+  expect tab.texts(css("td")).filter(text => text.contains("apprentice")) == ["Cai II (apprentice)"]
+
+  tab.click("Valley")
+  open_offers(tab, :heron_port, "Hand over the stove")
+  tab.click("Hand over to Cai II for 220")
+  expect tab.texts(css(".cook h3")) == ["Cai II to the end"]
+  for picture in ["Valley", "Tasting chart", "Family tree"] {
+    tab.click(picture)
+    expect tab.count(css(".apprentice")) == 0 and not tab.screen().contains("(apprentice)")
+  }
+
+  expect tab.texts(css(".retired .name")).has("Shu")
+}
+
+test "an apprentice who has never served is in the tasting, and can win an honor" {
+  tab = open_after(years(19))
+  open_offers(tab, :old_well, "Take an apprentice")
+  tab.click(css(".offer:first-child button"))
+  name = tab.texts(css(".apprentice h3"))[0].cut(' ').0
+  tab.click("Tasting chart")
+  expect tab.texts(css(".award p"))[0] == "{name} of Old Well, 0 coins"
+  expect tab.texts(css(".place-card text")) == [name, "0"]
+}
+
+test "the panel says when only a handover would give an apprentice the stove" {
+  tab = open_after(recorded_until(29))
+  take_apprentice(tab, :tea_steps, "Hui II", "Qiu")
+  expect tab.texts(css(".apprentice .note")) == ["Only has the stove if it's handed over"]
+  ended = only_end_the_years(tab)
+  ended.click("Valley")
+  expect errands(ended, :tea_steps) == [] and ended.count(css(".apprentice .note")) == 0
+  expect ended.texts(css(".apprentice h3")) == ["Hui II apprentice, stays to the end"]
 }

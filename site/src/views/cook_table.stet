@@ -21,7 +21,7 @@ fn rows(game: Game) -> List<CookRow> {
   List.filled_by(earned.size, id => {
     cook = game.family.cooks[id]
     CookRow {
-      name: cook.person.name,
+      name: cook.person.name + if game.is_apprentice(id) { " (apprentice)" } else { "" },
       town: cook.person.town.label,
       teacher: cook.teacher.map(teacher => game.family.name(teacher)) else "nobody",
       generation: cook.generation,
@@ -34,7 +34,7 @@ fn rows(game: Game) -> List<CookRow> {
 
 pub view CookTable(game: Game) {
   live columns = [
-    column("name", "Cook"),
+    column("name", "Cook", cell_class: "wrap"),
     column("town", "Branch"),
     column("teacher", "Teacher"),
     column("flavor", "Flavor", cell_class: "wrap"),
@@ -51,6 +51,10 @@ pub view CookTable(game: Game) {
   )
 
   <section class="sheet">
-    <data_table.Table table={@cooks} label="Every cook" style.max-height="28rem"/>
+    <data_table.Table table={@cooks} label="Every cook" style.max-height="28rem">
+      view cell(row, field) {
+        if field == "earned" { {row.earned.with_commas()} } else { {@cooks.cell_text(row, field)} }
+      }
+    </data_table.Table>
   </section>
 }

@@ -25,7 +25,7 @@ table label(errand: Errand, is_shuttered: Bool) -> Str {
   :visit_home      | _     => "Visit home"
   :retrain         | _     => "Retrain"
   :take_apprentice | _     => "Take an apprentice"
-  :hand_over | _ => "Hand over the stove"
+  :hand_over       | _     => "Hand over the stove"
 }
 
 // One of an errand's moves, which all cost the same. It's none if the errand makes no sense here.

@@ -5,3 +5,4 @@ svg { background: #faf4e4; }
 .retired .portrait { opacity: 0.55; }
 .name { font: bold 16px var(--font-heading); }
 .post { fill: var(--soft-ink); font-size: 11.5px; }
+.apprentice .post { fill: var(--good); font-weight: bold; }

@@ -51,11 +51,14 @@ pub view FamilyTree(game: Game) {
 
 view Relative(game: Game, id: CookId) {
   cook = game.family.cooks.get(id) else return
-  is_retired = game.working_cook(cook.person.town) != id
+  is_apprentice = game.is_apprentice(id)
+  is_retired = not is_apprentice and game.working_cook(cook.person.town) != id
   about = "{quirk(cook.person.hands)}. Makes it {describe(cook.recipe())}."
+    + if is_apprentice { " Apprentice in {cook.person.town.label}." } else { "" }
 
   <g
     class.retired={is_retired}
+    class.apprentice={is_apprentice}
     role="img"
     tabindex="0"
     aria-label="{lineage(game.family, id)}. {about}"
@@ -64,7 +67,13 @@ view Relative(game: Game, id: CookId) {
     <g class="portrait"><Dumpling recipe={cook.recipe()}/></g>
     <text class="name" y="34">{cook.person.name}</text>
     <text class="post" y="47">
-      if is_retired { "retired" } else { {cook.person.town.label} }
+      if is_apprentice {
+        "apprentice"
+      } else if is_retired {
+        "retired"
+      } else {
+        {cook.person.town.label}
+      }
     </text>
   </g>
 }

@@ -27,6 +27,14 @@ test "the table ranks the cooks by their takings" {
   ]
 }
 
+// Year 9 adds 159, 136 and 104 to the figures above, as the coaches double the travelers.
+test "the table's coins have commas, and still sort as numbers" {
+  tab = open_after(three_branches + years(6))
+  tab.click("Tasting chart")
+  expect tab.texts(css("td")).filter(text => text != "").chunks(7).map(row => row[6])
+    == ["1,097", "1,062", "632"]
+}
+
 test "the chart can be seen before anything is sold" {
   tab = open_tab("/")
   tab.click("Tasting chart")

@@ -5,7 +5,7 @@ h3 { font-size: 1.15rem; }
 h3 small { color: var(--soft-ink); font: 0.78rem var(--font-sans); }
 .key { font-size: 0.74rem; text-align: center; }
 
-.cook {
+.cook, .apprentice {
   display: grid;
   grid-template-columns: auto 1fr auto;
   align-items: center;
@@ -17,4 +17,5 @@ h3 small { color: var(--soft-ink); font: 0.78rem var(--font-sans); }
   line-height: 1.3;
 }
 
+.apprentice { grid-template-columns: auto 1fr; }
 .lineage { grid-column: 1 / -1; padding-top: 0.35rem; border-top: 1px solid var(--rule); text-align: center; }

@@ -1,6 +1,6 @@
 import ../rules/family { CookId }
 import ../rules/flavor { describe, flavor_of }
-import ../rules/game { Game }
+import ../rules/game { Game, last_year }
 import ../rules/towns { Town }
 import ./diners { Diners }
 import ./dumpling { DumplingIcon }
@@ -26,6 +26,7 @@ pub view TownPanel(game: Game, town: Town) {
       <section><RecipeBars recipe={none} taste={taste}/><BarsKey/></section>
       <p class="vacancy">{vacancy(game, town)}</p>
     }
+    if game.apprentice(town) is some(id) { <ApprenticeCard game={game} id={id}/> }
     <Errands game={game} town={town}/>
   </aside>
 }
@@ -48,6 +49,25 @@ view CookCard(game: Game, id: CookId) {
     </div>
     <Hand hands={cook.person.hands} size={52}/>
     if cook.teacher is not none { <p class="note lineage">{lineage(game.family, id)}</p> }
+  </section>
+}
+
+view ApprenticeCard(game: Game, id: CookId) {
+  apprentice = game.family.cooks.get(id) else return
+  teacher = apprentice.teacher else return
+  person = apprentice.person
+
+  <section class="apprentice">
+    <DumplingIcon recipe={apprentice.recipe()} size={44}/>
+    <div>
+      <h3>{person.name} <small>" apprentice, stays {tenure(person)}"</small></h3>
+      <p>"Taught by {game.family.name(teacher)}, and makes it {describe(apprentice.recipe())}"</p>
+      if person.first_year <= last_year {
+        <p class="note">"Has the stove from year {person.first_year}"</p>
+      } else if not game.is_over() {
+        <p class="note">"Only has the stove if it's handed over"</p>
+      }
+    </div>
   </section>
 }
 

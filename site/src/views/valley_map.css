@@ -27,6 +27,11 @@
 .shuttered .tag rect { fill: var(--bad); stroke: none; }
 .ready .tag text, .shuttered .tag text { fill: white; }
 
+.badge rect { stroke: var(--sheet); }
+.badge text { font-size: 10.5px; font-weight: bold; }
+.apprentice rect { fill: var(--good); }
+.apprentice text { fill: white; }
+
 @media (prefers-reduced-motion: no-preference) {
   .walkers { animation: walk 2.4s linear infinite; }
   .served { animation: serve 0.5s cubic-bezier(0.3, 1.8, 0.6, 1); }

@@ -116,7 +116,16 @@ view TownMarker(game: Game, town: Town) {
           <text y="-38">{words}</text>
         </g>
       }
+      if game.apprentice(town) is not none { <Badge word="apprentice"/> }
     </g>
+  </g>
+}
+
+// A word on who will have the stove next, beside the basket.
+view Badge(word: Literal) {
+  <g class="badge {word}">
+    <rect x="19" y="-29" width="64" height="16" rx="8"/>
+    <text x="51" y="-17.5">{word}</text>
   </g>
 }
 
