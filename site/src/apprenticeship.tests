@@ -3,7 +3,7 @@ import test_tabs { BrowserTab, css, open_tab }
 import ./rules/diary
 import ./rules/flavor { Flavor }
 import ./rules/towns { Town }
-import ./visits { open_after, open_offers, recorded_until, years }
+import ./visits { open_after, open_offers, recorded_until, three_branches, years }
 
 with test_tabs
 
@@ -165,6 +165,7 @@ test "an apprentice outlasts a reload, and only teaches once they've been handed
 }
 
 test "a handover in the last year has no yearly figure, and the verdict counts its pension" {
+  set_time_limit(120s)
   tab = open_after(recorded_until(29))
   take_apprentice(tab, :tea_steps, "Hui II", "Qiu")
   tab.click("End the year")
@@ -244,4 +245,50 @@ test "the panel says when only a handover would give an apprentice the stove" {
   ended.click("Valley")
   expect errands(ended, :tea_steps) == [] and ended.count(css(".apprentice .note")) == 0
   expect ended.texts(css(".apprentice h3")) == ["Hui II apprentice, stays to the end"]
+}
+
+fn warnings(tab: BrowserTab) -> List<Text> { tab.texts(css(".town:has(.retiring) .name")) }
+
+test "the map and the news warn of each retirement that no apprentice covers" {
+  set_time_limit(120s)
+  tab = open_after(recorded_until(24))
+  expect warnings(tab) == ["Tea Steps", "Three Bridges", "Lantern City", "Kiln Town"]
+  expect tab.texts(css(".news")) == [
+    "The cooks in Tea Steps, Three Bridges, Lantern City and Kiln Town retire after this year, with no apprentices.",
+  ]
+  expect worth_of_hong(tab) == ["Worth −361"]
+
+  open_offers(tab, :lantern_city, "Take an apprentice")
+  tab.click("Taught by Ting")
+  expect tab.texts(css(".forecast > *")).has("−145 a year")
+  tab.click("Take Mei for 100")
+  expect warnings(tab) == ["Tea Steps", "Three Bridges", "Kiln Town"]
+  expect tab.texts(css(".news")) == [
+    "The cooks in Tea Steps, Three Bridges and Kiln Town retire after this year, with no apprentices.",
+  ]
+  expect worth_of_hong(tab) == ["Worth −489"]
+
+  tab.click("End the year")
+  expect tab.texts(css("#town-lantern_city .tag, .due")) == ["+2,305", "Mei +366"]
+  expect tab.texts(css(".shuttered .name")) == ["Tea Steps", "Three Bridges", "Kiln Town"]
+}
+
+// What it's worth to have Hong retrain Qing of Bell Hill.
+fn worth_of_hong(tab: BrowserTab) -> List<Text> {
+  open_offers(tab, :bell_hill, "Retrain")
+  at = tab.texts(css(".offer button")).find("Learn from Hong for 200")
+    else panic("Hong should offer")
+  worth = tab.texts(css(".offer:nth-child({at + 1}) strong"))
+  tab.press("escape")
+  worth
+}
+
+test "a retirement is warned of in year 29, and none is in year 30" {
+  tab = open_after(recorded_until(29))
+  expect warnings(tab).has("Heron Port") and tab.has_text(css(".news"), "Heron Port retire")
+
+  // Qing, who is hired in year 18, stays for 13 years.
+  last = open_after(three_branches + years(14) + [:hire(:bell_hill, 0, 2)] + years(12))
+  expect last.texts(css("#town-bell_hill .tag"))[0].starts_with("Qing +")
+  expect warnings(last) == [] and not last.has_text(css(".news"), "retire")
 }

@@ -251,6 +251,15 @@ pub fn Game.wants_apprentice(self, town: Town) -> Bool {
   @has_next_year() and @working_cook(town) is not none and @apprentice(town) is none
 }
 
+// Whether a town's cook is in their last year, with nobody to follow them and a year still to come.
+pub fn Game.is_about_to_shut(self, town: Town) -> Bool {
+  claim result == (@year <= 29
+    and (any id, cook in @family.cooks { @cooks_in(id, town) and cook.person.last_year == @year })
+    and every id, _ in @family.cooks { not @waits_in(id, town) })
+
+  @wants_apprentice(town) and @stove_free_from(town) == @year + 1
+}
+
 pub fn Game.retrainings(self, town: Town) -> List<Move> {
   @traveling_teachers().map(id => Move.retrain(town, id)).filter(move => @is_conceivable(move))
 }

@@ -11,7 +11,7 @@ pub fn news(game: Game) -> Text {
   }
 
   if game.year == 1 { return welcome(game) }
-  items = [milestone(game.year), shutters(game)].filter_map(item => item)
+  items = [milestone(game.year), shutters(game), retirements(game)].filter_map(item => item)
   if items.is_empty() { gossip(game) } else { items.join(" ") }
 }
 
@@ -44,6 +44,16 @@ fn shutters(game: Game) -> Text? {
   towns = Town.all.filter(town => game.is_shuttered(town))
   if towns.is_empty() { return none }
   "Nobody is cooking in {towns.map(town => town.label).join(" or ")}."
+}
+
+fn retirements(game: Game) -> Text? {
+  var towns = Town.all.filter(town => game.is_about_to_shut(town)).map(town => town.label)
+  last = try towns.pop()
+  if towns.is_empty() {
+    return "The cook in {last} retires after this year, with no apprentice."
+  }
+
+  "The cooks in {towns.join(", ")} and {last} retire after this year, with no apprentices."
 }
 
 // Grandmother tries each of last year's branches in turn.

@@ -21,3 +21,9 @@ test "a player is warned of the last year for a visit home, and of the last year
   expect news_in(20).starts_with("It's Grandmother's last year")
   expect news_in(30).starts_with("This is the last year")
 }
+
+test "the news names a town in its cook's last year, and not before" {
+  expect news_in(13).starts_with("Grandmother tried")
+  expect news_in(14) == "The cook in Bell Hill retires after this year, with no apprentice."
+  expect news_in(20).ends_with("The cook in Old Well retires after this year, with no apprentice.")
+}

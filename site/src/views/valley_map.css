@@ -31,6 +31,7 @@
 .badge text { font-size: 10.5px; font-weight: bold; }
 .apprentice rect { fill: var(--good); }
 .apprentice text { fill: white; }
+.retiring rect { fill: #f5c242; }
 
 @media (prefers-reduced-motion: no-preference) {
   .walkers { animation: walk 2.4s linear infinite; }

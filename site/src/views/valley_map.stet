@@ -117,6 +117,7 @@ view TownMarker(game: Game, town: Town) {
         </g>
       }
       if game.apprentice(town) is not none { <Badge word="apprentice"/> }
+      if game.is_about_to_shut(town) { <Badge word="retiring"/> }
     </g>
   </g>
 }
