@@ -103,6 +103,8 @@ test "the rules can be read and put away" {
   tab = open_tab("/")
   tab.click("How to play")
   expect tab.has_text(css("dialog"), "double in year 9, and again in year 23")
+  expect tab.has_text(css("dialog"), "An apprentice costs 100")
+    and tab.has_text(css("dialog"), "a pension of 20")
   tab.click("Back to the stove")
   expect tab.count(css("dialog")) == 0
 }

@@ -17,12 +17,13 @@ pub fn earnings(game: Game) -> List<Int> {
   totals
 }
 
-pub table Rank   | least_fortune: Int | title: Str             | remark: Str {
-  corner_shop    | 0                  | "A corner shop"        | "It kept the rain off."
-  local_name     | 8_000              | "A name in the valley" | "People have heard of us. I didn't ask what."
-  chain          | 20_000             | "A prosperous chain"   | "All this from one bowl of flour."
-  household_word | 32_000             | "A household word"     | "Some of these I might have made myself."
-  dynasty        | 44_000             | "A dumpling dynasty"   | "And you wanted me to write it down."
+pub table Rank   | least_fortune: Int | title: Str               | remark: Str {
+  corner_shop    | 0                  | "A corner shop"          | "It kept the rain off."
+  local_name     | 8_000              | "A name in the valley"   | "People have heard of us. I didn't ask what."
+  chain          | 20_000             | "A prosperous chain"     | "All this from one bowl of flour."
+  household_word | 32_000             | "A household word"       | "Some of these I might have made myself."
+  dynasty        | 44_000             | "A dumpling dynasty"     | "And you wanted me to write it down."
+  legend         | 50_000             | "A legend of the valley" | "They'll say I planned it. Let them."
 }
 
 pub fn rank_of(fortune: Int) -> Rank {

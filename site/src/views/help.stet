@@ -1,6 +1,7 @@
 import widgets/dialog
 import ../rules/family { grandmothers_last_year }
 import ../rules/market { Era }
+import ../rules/moves { apprentice_price, pension }
 import ../rules/recipe { Hands, original }
 import ./dumpling { DumplingIcon }
 import ./hand { Hand }
@@ -40,9 +41,15 @@ pub view HelpDialog(on.close) {
       "or have another cook retrain them. Each can give or take one lesson a year."
     </p>
     <p>
+      <b>"Raise a successor. "</b>
+      "An apprentice costs {apprentice_price}, learns now, and has the stove when the cook retires. "
+      "They must stay longer than the cook, or to the end. "
+      "Any cook but Grandmother can hand over early, for a pension of {pension(1)} for each year left."
+    </p>
+    <p>
       <b>"You have thirty years. "</b>
-      "Your fortune is all your takings, less visits and retraining. "
-      "Branches and successors come only out of your purse."
+      "Your fortune is all your takings, less visits, retraining, apprentices and pensions. "
+      "Branches and hired successors come only out of your purse."
     </p>
     <footer><button class="primary" on.click={on.close()}>"Back to the stove"</button></footer>
   </dialog.Dialog>

@@ -1,6 +1,6 @@
 import test_tabs { css }
 import ../rules/players { Player }
-import ../visits { ming_strays, open_after, three_branches, years }
+import ../visits { ming_strays, open_after, recorded_until, three_branches, years }
 
 // Min's visit costs 60, and year 4 then brings in 118 at home, 125 from Dai and 107 from Min.
 test "the verdict adds up the fortune, and honors the right cooks" with test_tabs {
@@ -68,4 +68,10 @@ test "the price of lessons can cost a rank" with test_tabs {
   tab.click("Tasting chart")
   expect tab.texts(css(".verdict h2, .next"))
     == ["A prosperous chain", "“A household word” takes 32,000."]
+}
+
+test "the recorded game is still a dynasty, and has a rank left to reach" with test_tabs {
+  tab = open_after(recorded_until(31))
+  expect tab.texts(css(".verdict h2, .total dd, .next"))
+    == ["A dumpling dynasty", "48,402", "“A legend of the valley” takes 50,000."]
 }
