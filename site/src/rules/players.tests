@@ -106,3 +106,22 @@ pub fn play_with_apprentices(valley: ValleyNumber) -> (Game, List<Move>) {
 
   (game, made)
 }
+
+// A whole game that gathers this many cooks if it can. It's played shrewdly to fill the purse, and
+// then takes apprentices and hands over stoves as fast as it may.
+pub fn play_for_a_crowd(valley: ValleyNumber, cooks: Int) -> (Game, List<Move>) {
+  var (game, made) = Player.shrewd.play(valley, year: 17)
+  while not game.is_over() {
+    choices = if game.family.cooks.size < cooks {
+      vacancies(game) + allowed_apprenticeships(game) + allowed_handovers(game)
+    } else {
+      []
+    }
+
+    move = choices.max_by(it => forecast(game, it)?.gain() else 0) else Move.end_year
+    game.play(move) catch refusal { panic("{refusal.message(game.has_next_year())}") }
+    made.push(move)
+  }
+
+  (game, made)
+}

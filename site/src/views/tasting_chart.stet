@@ -13,6 +13,10 @@ const outer_radius = 246.0
 const rim_radius = 297.0
 const ring_count = 4
 
+// How many of the widest names fit around the rim at full size, on even spokes and on spread ones.
+const even_capacity = 24
+const spread_capacity = 32
+
 // Each cook has a spoke of their own, beside their teacher's, so that no two names collide.
 data Seat { angle: F64, radius: F64 }
 
@@ -26,13 +30,23 @@ fn ring_step(family: Family) -> Int {
   5 * max(1, furthest.ceil_div(5 * ring_count))
 }
 
+// Names are wider than they're tall. So in a crowd the spokes are spread at the top and the bottom,
+// where names stand side by side, and drawn together at the sides, where they stack.
+fn spoke_angle(spoke: Int, count: Int) -> F64 {
+  even = tau * F64(spoke) / F64(count)
+  if count <= even_capacity { even } else { even + 0.2 * (2.0 * even).sin() }
+}
+
+// In a larger crowd still, the names shrink.
+fn name_scale(count: Int) -> F64 { min(1.0, F64(spread_capacity) / F64(count)) }
+
 fn seating(family: Family) -> List<Seat> {
   per_point = (outer_radius - plate_radius) / F64(ring_count * ring_step(family))
   var seats = List.filled(family.cooks.size, Seat { angle: 0.0, radius: 0.0 })
   for spoke, id in family_order(family) {
     if id == grandmother { continue }
     seats[id] = Seat {
-      angle: tau * F64(spoke) / F64(seats.size),
+      angle: spoke_angle(spoke, seats.size),
       radius: plate_radius + per_point * F64(family.cooks[id].recipe().drift()),
     }
   }
@@ -63,7 +77,7 @@ pub view TastingChart(game: Game) {
       <path class="teaching" d="M{seats[teacher].point()}L{seats[id].point()}"/>
       <g
         class="place-card"
-        transform="translate({Seat { ..seats[id], radius: rim_radius }.point()})"
+        transform="translate({Seat { ..seats[id], radius: rim_radius }.point()}) scale({name_scale(seats.size).to_fixed(2)})"
       >
         <text class="name" y="-1">{cook.person.name}</text>
         <text y="13">{earned[id].with_commas()}</text>

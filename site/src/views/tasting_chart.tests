@@ -1,6 +1,6 @@
 import test_tabs { css, open_tab, wait }
-import ../rules/players { Player }
-import ../visits { ming_strays, open_after, three_branches, years }
+import ../rules/players { Player, play_for_a_crowd }
+import ../visits { ming_strays, moves_until, open_after, three_branches, years }
 
 with test_tabs
 
@@ -77,5 +77,51 @@ test "no cell of a finished game's table is cut off, at any width" {
     tab.resize(width, 800)
     wait(1s)
     expect (width, tab.overflows_horizontally(css("td"))) == (width, false)
+  }
+}
+
+test "no cell that marks an apprentice is cut off, at any width" {
+  set_time_limit(120s)
+  tab = open_after(moves_until(play_for_a_crowd(45, 40).1, 20))
+  tab.click("Tasting chart")
+  tab.click("Coins earned")
+  for width in [360, 700, 900, 1000, 1280, 1920] {
+    tab.resize(width, 800)
+    wait(1s)
+    expect tab.texts(css("td")).any(text => text.ends_with("(apprentice)"))
+    expect (width, tab.overflows_horizontally(css("td"))) == (width, false)
+  }
+}
+
+test "no two names on the chart overlap, with forty cooks or with far more" {
+  set_time_limit(120s)
+  (valley, cooks) = each((45, 24), (45, 32), (45, 40), (7, 40), (45, 90))
+  tab = open_after(play_for_a_crowd(valley, cooks).1, valley: valley)
+  expect tab.count(css(".place-card")) == cooks - 1
+
+  // The cards are the steamer's first groups.
+  boxes = List.filled_by(cooks - 1, i => tab.bounding_box(css(".place-card:nth-of-type({i + 1})")))
+  for later, b in boxes {
+    for a in boxes[..later] {
+      expect a.x + a.width <= b.x
+        or b.x + b.width <= a.x
+        or a.y + a.height <= b.y
+        or b.y + b.height <= a.y
+    }
+  }
+}
+
+// A card of 68 by 32 holds a name such as "Hong III" in a wide font, over its coins.
+test "the widest names would have room, however many cooks there are" {
+  count = each(2..=200)
+  points = List.filled_by(count, spoke => {
+    angle = spoke_angle(spoke, count)
+    (rim_radius * angle.sin(), rim_radius * angle.cos())
+  })
+
+  for later, (x, y) in points {
+    for (other_x, other_y) in points[..later] {
+      expect max((x - other_x).abs() / 68.0, (y - other_y).abs() / 32.0) >= name_scale(count)
+    }
   }
 }
