@@ -55,7 +55,11 @@ pub fn yearly_figure(game: Game, move: Move) -> Int? {
 // The best of these moves' yearly figures. The last year has none, so it goes by that year's.
 pub fn best_figure(game: Game, choices: [Move]) -> Int? {
   choices
-    .filter_map(move => if game.has_next_year() { yearly_figure(game, move) } else { game.brings_this_year(move) })
+    .filter_map(move => if game.has_next_year() {
+      yearly_figure(game, move)
+    } else {
+      game.brings_this_year(move)
+    })
     .max()
 }
 

@@ -43,15 +43,7 @@ pub type Game {
     }
   }
   // An apprentice starts the year after their town's cook ends, and is still there to do so.
-  claim every id, apprentice in @family.cooks {
-    @has_begun(id)
-      or (apprentice.person.last_year >= min(apprentice.person.first_year, last_year)
-        and any earlier in 0..id {
-          @family.cooks[earlier].person.town == apprentice.person.town
-            and min(@family.cooks[earlier].person.last_year, last_year) + 1
-              == apprentice.person.first_year
-        })
-  }
+  claim every id, _ in @family.cooks { @has_begun(id) or is_next_in_line(@family, id) }
   // Each line of the ledger is for a year that has ended, and names who was at that stove then.
   claim every line in @ledger {
     1 <= line.year < @year
@@ -253,9 +245,10 @@ pub fn Game.wants_apprentice(self, town: Town) -> Bool {
 
 // Whether a town's cook is in their last year, with nobody to follow them and a year still to come.
 pub fn Game.is_about_to_shut(self, town: Town) -> Bool {
-  claim result == (@year <= 29
-    and (any id, cook in @family.cooks { @cooks_in(id, town) and cook.person.last_year == @year })
-    and every id, _ in @family.cooks { not @waits_in(id, town) })
+  claim result
+    == (@year <= 29
+      and (any id, cook in @family.cooks { @cooks_in(id, town) and cook.person.last_year == @year })
+      and every id, _ in @family.cooks { not @waits_in(id, town) })
 
   @wants_apprentice(town) and @stove_free_from(town) == @year + 1
 }
@@ -408,6 +401,7 @@ pub fn Game.play(edit self, move: Move) {
 
   if @refusal(move) is some(refusal) { fail refusal }
   price = @price(move)
+  proof sum_bounds(@ledger, line => line.coins, 0, market.takings_ceiling)
   @coins -= price
   @spent += price
   if move is not :hire(_, _, _) { @deductions += price }
@@ -429,6 +423,7 @@ fn Game.carry_out(edit self, move: Move) {
 }
 
 fn Game.hire(edit self, town: Town, applicant: ApplicantNumber, teacher: CookId) {
+  proved require not @is_over()
   proved require @hiring_refusal(town, teacher) is none
     or @apprentice_refusal(town, applicant, teacher) is none
 

@@ -41,7 +41,7 @@ fn Game.final_fortune(self) -> Int {
   game.fortune()
 }
 
-// Nothing calls the next two. This claims that a move changes the final fortune by its worth.
+// Nothing calls the next three. This claims that a move changes the final fortune by its worth.
 pub fn worth_is_honored(take game: Game, move: Move) -> Bool {
   claim result
 
@@ -69,4 +69,36 @@ pub fn hire_is_honored(take game: Game, move: Move) -> Bool {
   }
 
   move is not :hire(_, _, _) or shown == game.due() - before
+}
+
+// This claims that a new apprentice leaves every branch's line for this year as it was.
+pub fn apprentice_changes_no_takings(take game: Game, move: Move) -> Bool {
+  claim result
+
+  if move is not :take_apprentice(_, _, _) { return true }
+  before = game.takings()
+  spec earlier = game
+  game.play(move) catch _ { return true }
+  after = game.takings()
+  prove every line in before {
+    game.plates_ordered(line.town, line.served) == earlier.plates_ordered(line.town, line.served)
+  }
+
+  prove every line in after {
+    game.plates_ordered(line.town, line.served) == earlier.plates_ordered(line.town, line.served)
+  }
+
+  prove every line in before {
+    any other in after { other.cook == line.cook }
+  }
+
+  prove every line in after {
+    any other in before { other.cook == line.cook }
+  }
+
+  prove every line in before {
+    every other in after { other.cook != line.cook or other == line }
+  }
+
+  before.all(line => after.has(line)) and after.all(line => before.has(line))
 }

@@ -16,6 +16,18 @@ spec fn Game.waits_in(self, id: Int, town: Town) -> Bool {
   0 <= id < @family.cooks.size and not @has_begun(id) and @family.cooks[id].person.town == town
 }
 
+// Whether an apprentice has a cook's stove from the year after that cook's last.
+spec fn comes_next(cook: Person, apprentice: Person) -> Bool {
+  cook.town == apprentice.town and apprentice.first_year == min(cook.last_year, 30) + 1
+}
+
+// Whether someone comes next after an earlier cook, and stays until then or to the end.
+spec fn is_next_in_line(family: Family, id: Int) -> Bool {
+  apprentice = family.cooks.get(id) else return false
+  apprentice.person.last_year >= min(apprentice.person.first_year, 30)
+    and any earlier in 0..id { comes_next(family.cooks[earlier].person, apprentice.person) }
+}
+
 spec fn Game.cooks_in(self, id: Int, town: Town) -> Bool {
   @is_working(id) and @family.cooks[id].person.town == town
 }
