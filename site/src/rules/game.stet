@@ -98,6 +98,9 @@ pub fn Game.apprentice(self, town: Town) -> CookId? {
     if @waits_in(id, town) { result == id }
   }
 
+  // Nobody waits at an empty stove.
+  claim if result is not none { @working_cook(town) is not none }
+
   id = try @family.cooks.find_last_where(cook => cook.person.town == town)
   if @is_apprentice(id) { id } else { none }
 }
@@ -347,11 +350,6 @@ pub fn Game.play(edit self, move: Move) {
     @family.cooks.size == old @family.cooks.size
   }
 
-  // A branch with an apprentice has a cook after any move, so it never misses a year.
-  claim every town: Town {
-    if old @apprentice(town) is not none { @working_cook(town) is not none }
-  }
-
   // A new apprentice waits, and leaves everyone at the stove that they had.
   claim if succeeds and move is :take_apprentice(town, _, _) {
     @waits_in(old @family.cooks.size, town)
@@ -411,6 +409,8 @@ pub fn Game.play(edit self, move: Move) {
 // All of a move apart from paying for it.
 fn Game.carry_out(edit self, move: Move) {
   proved require @refusal(move) is none | some(:too_poor(_))
+  claim @family.cooks.size >= old @family.cooks.size
+  claim every id, _ in old @family.cooks { @family.cooks[id].person == old @person_after(id, move) }
 
   match move {
     :hire(town, applicant, teacher) | :take_apprentice(town, applicant, teacher) =>
@@ -461,6 +461,14 @@ fn Game.give_lesson(edit self, town: Town, teacher: CookId) {
 
 fn Game.hand_over(edit self, town: Town) {
   proved require not @is_over() and @handover_refusal(town) is none
+  claim @family.cooks.size == old @family.cooks.size
+  claim every id, before in old @family.cooks {
+    @family.cooks[id] == Cook { ..before, person: old @person_after(id, :hand_over(town)) }
+  }
+
+  claim every id: CookId {
+    @busy.has(id) == (old @busy.has(id) or old @attends(id, :hand_over(town)))
+  }
 
   cook = @working_cook(town) else panic("a handover with no cook is refused")
   apprentice = @apprentice(town) else panic("a handover with no apprentice is refused")

@@ -41,7 +41,7 @@ fn Game.final_fortune(self) -> Int {
   game.fortune()
 }
 
-// Nothing calls the next three. This claims that a move changes the final fortune by its worth.
+// Nothing calls the next four. This claims that a move changes the final fortune by its worth.
 pub fn worth_is_honored(take game: Game, move: Move) -> Bool {
   claim result
 
@@ -84,10 +84,6 @@ pub fn apprentice_changes_no_takings(take game: Game, move: Move) -> Bool {
     game.plates_ordered(line.town, line.served) == earlier.plates_ordered(line.town, line.served)
   }
 
-  prove every line in after {
-    game.plates_ordered(line.town, line.served) == earlier.plates_ordered(line.town, line.served)
-  }
-
   prove every line in before {
     any other in after { other.cook == line.cook }
   }
@@ -101,4 +97,17 @@ pub fn apprentice_changes_no_takings(take game: Game, move: Move) -> Bool {
   }
 
   before.all(line => after.has(line)) and after.all(line => before.has(line))
+}
+
+// This claims that a branch with an apprentice never misses a year: after any move, it has takings
+// to come, and its apprentice is either still waiting or at the stove.
+pub fn apprentice_keeps_branch_open(take game: Game, move: Move, town: Town) -> Bool {
+  claim result
+
+  id = game.apprentice(town) else return true
+  game.play(move) catch _ { return true }
+  prove game.waits_in(id, town) or game.cooks_in(id, town)
+  (game.apprentice(town) == id or game.working_cook(town) == id)
+    and game.working_cook(town) is some(cook)
+    and game.takings().any(line => line.town == town and line.cook == cook)
 }
