@@ -79,6 +79,8 @@ The rest was decided as follows.
   One that another tab has made impossible shows neither a worth nor a figure for this year.
 - **The tasting** judges a cook's latest recipe and teacher, whichever ones they earned with. It
   treats an apprentice as any other cook, even one who never served.
+- **The chart's names** never overlap. With more than 24 cooks its spokes are spaced unevenly, and
+  with more than 32 the names shrink.
 - **A valley's number** fixes its tastes and applicants. Undo goes back to the start of the year.
 - **The end of a year** can't be undone, so a double click on its button counts once.
 - **A new game** erases the old one after a warning, and can't be undone.
@@ -104,8 +106,23 @@ button makes. They hold for every call that returns.
   and kept from 25% to 300%. It's the recipe that the move's forecast gave.
 - A move is allowed exactly when the rules above allow it and the purse covers its price. So a
   retired cook retrains nobody. A refused move changes nothing.
-- Nobody gives or takes two lessons in a year, and a lesson takes nobody else's time.
-- A hire adds the chosen applicant, who stays for 9 to 16 years. No stove has two cooks at once.
+- Nobody gives or takes two lessons in a year, counting a handover as one, and a lesson takes nobody
+  else's time.
+- A hire or an apprenticeship adds the chosen applicant, whose stay is 9 to 16 years from that day.
+  No stove has two cooks at once.
+
+**Apprentices**
+
+- A town has one apprentice at most. Their turn begins the year after the cook's last, and until
+  then they serve nobody, teach nobody and take no more lessons.
+- A branch with an apprentice has a cook and a line of takings after any move, so it never misses a
+  year. Its apprentice is then either still waiting or at the stove.
+- Taking an apprentice costs 100, leaves everyone at their stove, and changes no line of this year's
+  takings. Neither that nor a handover changes an existing cook's recipe or teacher.
+- Only a handover changes anyone's years. It ends the cook's with last year, begins the apprentice's
+  with this one, and costs 20 for each year that the cook had left, through year 30.
+- The towns to warn of are just those whose cook is in their last year with no apprentice, through
+  year 29.
 
 **Diners and the ledger**
 
@@ -119,16 +136,16 @@ button makes. They hold for every call that returns.
 
 **Offers**
 
-- A visit home or a retraining that's allowed has a worth. If you take it and then only end the
-  years, your fortune differs from what it would have been by exactly that.
+- A visit home, a retraining or a handover that's allowed has a worth. If you take it and then only
+  end the years, your fortune differs from what it would have been by exactly that.
 - A hire that's allowed changes this year's takings by exactly its figure for this year, and ending
   the year pays exactly the figure for End the year.
 
 **Money and the tasting**
 
 - The purse is never negative, and is the starting coins plus takings less spending. The fortune is
-  takings less visits and retraining. Until the game is over you can always end the year, and are no
-  poorer for it.
+  takings less visits, retraining, apprentices and pensions. Until the game is over you can always
+  end the year, and are no poorer for it.
 - The cooks' earnings that go into the tasting chart match the ledger, and add up to all takings.
   The takings from accidents, and each year's by flavor, go by what was served at the time.
 - Each honor goes to the descendant with the best figure for it, or to the first hired if they tie.
@@ -145,22 +162,24 @@ button makes. They hold for every call that returns.
 
 ## What's only tested
 
-- **What the claims take as given:** prices, the starting coins, the roads, where each rank begins,
-  which name an accident gets, and how a valley's tastes and applicants are dealt and looked up.
+- **What the claims take as given:** the prices of branches, successors, visits and retraining, the
+  starting coins, the roads, where each rank begins, which name an accident gets, and how a valley's
+  tastes and applicants are dealt and looked up.
 - **That a save outlasts a change.** fingerprints.tests pins each town's prices and roads, the tastes
-  and applicants of all 9,999 valleys, and the cooks, ledger, purse and fortune of fifty games. One
-  finished game is also kept as saved text.
-- **The rest of the rules:** the reason that a refusal gives, the yearly figures, the figures of an
-  offer that has to wait, the order of retrainings, the honors' titles and the figures beside them,
-  namesakes and the news.
+  and applicants of all 9,999 valleys, and the cooks, ledger, purse and fortune of fifty games, and
+  of 25 more with apprentices. One finished game is also kept as saved text.
+- **The rest of the rules:** the reason that a refusal gives, the yearly figures, the teachers' best
+  figures, the figures of an offer that has to wait, the order of retrainings, the honors' titles
+  and the figures beside them, namesakes and the news. So is that the later years before an
+  apprentice's turn come out the same as in a game without them.
 - **The page:** its storage, its controls and all that's drawn. Page tests read figures and drawings
-  back against answers worked out by hand, and one plays a whole game. Others press each button
+  back against answers worked out by hand, and two play whole games. Others press each button
   twice, play from a tab that has fallen behind, open damaged saves, pick towns in windows of many
-  sizes, and tab through each picture.
+  sizes, tab through each picture, and measure the chart's names with up to ninety cooks.
 
 Random games, and each offer's worth or figure for this year in them, are also compared with a plain
-model of the diners. Outside of moves and replays, an index or a sum that isn't proved safe is
-checked at run time, so it isn't proved that the page never panics.
+model of the diners, and of who has each stove. Outside of moves and replays, an index or a sum that
+isn't proved safe is checked at run time, so it isn't proved that the page never panics.
 
 ## The code
 
@@ -178,4 +197,4 @@ parts.
 - tree_view draws an outline that folds, and the family is meant to be seen whole, by generation.
 - zoomable isn't needed for twelve towns. On a phone the map scrolls sideways.
 - undo keeps copies of a value, and here dropping the last saved move does the job.
-- menus and shortcuts would have little to hold, since a town has two buttons at most.
+- menus and shortcuts would have little to hold, since a town has three buttons at most.
