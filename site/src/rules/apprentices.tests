@@ -191,3 +191,14 @@ test "a worth counts an apprentice who will take over in another town" {
   game.play(game.apprenticeship(:lantern_city, "Mei", "Ting"))
   expect game.worth(lesson) == -489
 }
+
+test "a town's applicants stay the same after a hire, so a namesake can be the apprentice" {
+  var game = recorded(25)
+  hired = game.applicants(:lantern_city)[0]
+  game.play(:hire(:lantern_city, 0, game.id_of("Gang")))
+  game.play(:take_apprentice(:lantern_city, 0, game.id_of("Qing")))
+  id = game.apprentice(:lantern_city) else panic("one was taken")
+  namesake = game.family.cooks[id].person
+  expect namesake.hands == hired.hands and namesake.name != hired.name
+  expect game.cook_name(:lantern_city) == hired.name
+}
