@@ -7,9 +7,9 @@ recipe drifts from branch to branch. Travelers punish that, but some towns prefe
 Pick a town on the map to open a branch, send its cook home, have them retrained, or raise an
 apprentice to follow them. Each offer shows the dumpling that would come of it, and what that would
 earn in a year once travelers have tried it. A visit, a retraining or a handover also shows what
-it's worth to your final fortune, and a hire what it brings this year. Then end the year. After the
-last one, a tasting chart shows who made your fortune and how far they strayed. The browser saves
-the game as you go.
+it's worth to your final fortune, and a hire what it brings this year. A cook who is about to retire
+can be asked to stay on. Then end the year. After the last one, a tasting chart shows who made your
+fortune and how far they strayed. The browser saves the game as you go.
 
 It's written in Stet, whose pages are experimental. It has been tried only in Chromium.
 
@@ -43,6 +43,13 @@ The rest was decided as follows.
 - **A handover** retires a cook at once, and their apprentice cooks this year. It takes both
   people's time, as a lesson does, and changes no recipe or teacher. Grandmother never hands over,
   so her town doesn't offer it while she cooks.
+- **Staying on.** Through year 29, a cook who is in their last year can be asked to stay three more,
+  but none after year 30. Those then count as their years like any others, for a pension too. Each
+  cook agrees only once, and Grandmother is never asked. It takes nobody's time, and changes no
+  recipe, no teacher and none of this year's takings.
+- **An apprentice waits for a cook who stays on,** and gets no more years for it. They must still
+  stay longer than the cook, or to the end. If they wouldn't, the cook can't stay on, and the dialog
+  says why.
 - **A visit home** makes Grandmother a cook's teacher, until she retires after year 20.
   **Retraining** is by any working cook apart from Grandmother and the pupil's own descendants.
   Everyone has time to give or take one lesson a year. Retraining a teacher, or sending them home,
@@ -51,15 +58,15 @@ The rest was decided as follows.
   times the number of branches that the chain has, counting Old Well and any that are shuttered. A
   successor costs 60, a visit home 30 for each road on the shortest way to Old Well, retraining 200
   and an apprentice 100. A handover costs a pension of 20 for each year that the cook had left,
-  counting this one and none after year 30.
+  counting this one and none after year 30. Staying on costs a bonus of 30 for each year added.
 - **A household** buys 20 plates a year, less one for every 3 points from its taste, and never
   fewer than none. A plate earns a coin.
 - **A traveler's** taste is halfway between the towns at the ends of their road, rounded down. They
   buy 23 plates, less one for every 3 points from that taste and one for every 7 points from last
   year's dumpling at the other end, and never fewer than none. One goes each way along a road, then
   two from year 9, and four from year 23.
-- **The fortune** is all takings, less visits, retraining, apprentices and pensions. Branches and
-  successors don't count against it.
+- **The fortune** is all takings, less visits, retraining, apprentices, pensions and bonuses.
+  Branches and successors don't count against it.
 - **A worth** leads the card of a visit home, a retraining or a handover. It's the final fortune if
   you make the move and then only end the years, less the final fortune if you only end the years.
   So it counts the apprentices who will take over. Retrainings go by worth, highest first, and ties
@@ -69,6 +76,8 @@ The rest was decided as follows.
 - **An apprentice's card** has no worth and no figure for this year. It says when the stove falls
   free, and its uncolored yearly figure compares the apprentice at the stove with today's cook. The
   card of one who would leave too soon has no figures.
+- **The card for staying on** shows the cook's dumpling, how long they would stay, and when any
+  apprentice would then have the stove. It has no worth and no yearly figure.
 - **A teacher's button** shows the best yearly figure among that teacher's cards, if any has one. In
   year 30 it shows the best figure for this year.
 - **The map and the news warn** of each cook who is in their last year with no apprentice, through
