@@ -170,6 +170,10 @@ fn make_move(tab: BrowserTab, move: Move, family: Family) {
       open_offers(tab, town, "Hand over the stove")
       tab.click(css(".offer button"))
     }
+    :stay_on(town) => {
+      open_offers(tab, town, "Ask to stay")
+      tab.click(css(".offer button"))
+    }
   }
 }
 

@@ -1,4 +1,5 @@
 import ./players { Player }
+import ../visits { recorded_until, years }
 
 test "a whole game comes back from its saved text" {
   (game, moves) = Player.shrewd.play(3)
@@ -18,6 +19,14 @@ test "a game that was saved by the first version still ends as it did" {
 test "an apprenticeship and a handover keep the words that they're saved in" {
   text = `{"moves": [{"hire": ["plum_ford", 0, 0]}, "end_year", "end_year", "end_year", {"take_apprentice": ["plum_ford", 1, 0]}, "end_year", {"hand_over": "plum_ford"}]}`
   expect read(text)?.replay().working_cook(:plum_ford) == 2
+}
+
+test "staying on keeps the word that it's saved in, and no save has anyone stay on twice" {
+  asked = recorded_until(24) + [Move.stay_on(:lantern_city)]
+  text = json.encode(Diary { moves: asked })
+  expect text.contains(`{"stay_on":"lantern_city"}`) and read(text)?.moves == asked
+  expect read(json.encode(Diary { moves: asked + years(each(0, 3)) + [:stay_on(:lantern_city)] }))
+    is none
 }
 
 test "saved text that breaks the rules isn't read" {

@@ -11,8 +11,16 @@ pub const grandmother: CookId = 0
 pub const grandmothers_last_year = 20
 
 // What's settled on the day that a cook joins. The years are their first and last at the stove, so
-// an apprentice is someone whose first year is still to come. Only a handover changes them.
-pub data Person { name: Text, hands: Hands, town: Town, first_year: Int, last_year: Int }
+// an apprentice is someone whose first year is still to come. Only a handover or a cook's staying
+// on changes them.
+pub data Person {
+  name: Text,
+  hands: Hands,
+  town: Town,
+  first_year: Int,
+  last_year: Int,
+  has_stayed_on: Bool = false,
+}
 
 pub data Cook {
   person: Person,
@@ -121,6 +129,16 @@ pub fn Family.hand_over(edit self, cook: CookId, apprentice: CookId, year: Int) 
 
   @cooks[cook].person.last_year = year - 1
   @cooks[apprentice].person.first_year = year
+}
+
+// Keeps a cook at the stove through `year`. If they have an apprentice, that one's turn comes next.
+pub fn Family.stay_on(edit self, cook: CookId, apprentice: CookId?, year: Int) {
+  require cook < @cooks.size and year < Int.max_value()
+  require if apprentice is some(id) { id < @cooks.size } else { true }
+
+  @cooks[cook].person.last_year = year
+  @cooks[cook].person.has_stayed_on = true
+  if apprentice is some(id) { @cooks[id].person.first_year = year + 1 }
 }
 
 fn Family.after_lesson(self, id: CookId, pupil: CookId, teacher: CookId) -> Cook {

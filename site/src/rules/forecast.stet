@@ -27,7 +27,7 @@ pub fn forecast(game: Game, move: Move) -> Forecast? {
       (at, game.applicants(at)[applicant])
     :visit_home(at) | :retrain(at, _) => (at, game.family.cooks[try game.working_cook(at)].person)
     :hand_over(at) => (at, game.family.cooks[try game.apprentice(at)].person)
-    :end_year => return none
+    :stay_on(_) | :end_year => return none
   }
 
   (teacher, shown) = try lesson_behind(game, move)
@@ -101,7 +101,7 @@ pub fn offer_is_honored(take game: Game, move: Move) -> Bool {
     :take_apprentice(town, _, _) => game.apprentice(town) == before.family.cooks.size
     :visit_home(town) | :retrain(town, _) => game.working_cook(town) == before.working_cook(town)
     :hand_over(town) => game.working_cook(town) == before.apprentice(town)
-    :end_year => true
+    :stay_on(_) | :end_year => true
   }
 
   match move {
@@ -109,7 +109,7 @@ pub fn offer_is_honored(take game: Game, move: Move) -> Bool {
       offer is some(shown) and game.menus().get(town) == shown.recipe
     :take_apprentice(town, _, _) => offer is some(shown)
       and game.apprentice(town).map(id => game.family.cooks[id].recipe()) == shown.recipe
-    :end_year => offer is none
+    :stay_on(_) | :end_year => offer is none
   }
 }
 

@@ -13,6 +13,7 @@ part proofs/outlook
 
 pub const last_year = 30
 pub const starting_coins = 200
+pub const most_years_added = 3
 
 // One branch's line in the ledger, for one year.
 pub data Takings { year: Int, town: Town, cook: CookId, served: Recipe, coins: Int }
@@ -134,6 +135,11 @@ pub fn Game.stove_free_from(self, town: Town) -> Int {
   min(@family.cooks[id].person.last_year, last_year) + 1
 }
 
+// How many years a town's cook would add by staying on.
+pub fn Game.years_added(self, town: Town) -> Int {
+  min(most_years_added, last_year + 1 - @stove_free_from(town))
+}
+
 pub fn Game.is_shuttered(self, town: Town) -> Bool {
   @latest_cook(town) is not none and @working_cook(town) is none
 }
@@ -205,6 +211,7 @@ pub fn Game.price(self, move: Move) -> Int {
     :retrain(_, _) => moves.retraining_price
     :take_apprentice(_, _, _) => moves.apprentice_price
     :hand_over(town) => moves.pension(@stove_free_from(town) - @year)
+    :stay_on(town) => moves.bonus(@years_added(town))
     :end_year => 0
   }
 }
@@ -222,6 +229,7 @@ pub fn Game.refusal(self, move: Move) -> Refusal? {
     :retrain(_, _) => some(Refusal.out_of_reach)
     :take_apprentice(town, applicant, teacher) => @apprentice_refusal(town, applicant, teacher)
     :hand_over(town) => @handover_refusal(town)
+    :stay_on(town) => @staying_refusal(town)
     :end_year => none
   }
 
@@ -305,6 +313,19 @@ fn Game.handover_refusal(self, town: Town) -> Refusal? {
   if @is_busy(apprentice) { @busy_refusal(apprentice) } else { @busy_refusal(cook) }
 }
 
+fn Game.staying_refusal(self, town: Town) -> Refusal? {
+  cook = @working_cook(town) else return :no_cook
+  person = @family.cooks[cook].person
+  if cook == grandmother { return :grandmother_stays }
+  if person.has_stayed_on { return :has_stayed_on }
+  if not @has_next_year() or person.last_year != @year { return :not_retiring }
+
+  // An apprentice must still stay longer than the cook, or to the end.
+  apprentice = try @apprentice(town)
+  turn = min(@year + @years_added(town) + 1, last_year)
+  if @family.cooks[apprentice].person.last_year < turn { :outstays_apprentice } else { none }
+}
+
 pub fn Game.is_busy(self, id: CookId) -> Bool { @busy.has(id) }
 
 fn Game.busy_refusal(self, id: CookId) -> Refusal? {
@@ -325,7 +346,7 @@ pub fn Game.play(edit self, move: Move) {
   claim if succeeds {
     @fortune() - old @fortune() == match move {
       :hire(_, _, _) => 0
-      :visit_home(_) | :retrain(_, _) | :take_apprentice(_, _, _) | :hand_over(_) =>
+      :visit_home(_) | :retrain(_, _) | :take_apprentice(_, _, _) | :hand_over(_) | :stay_on(_) =>
         -(old @price(move))
       :end_year => (old @takings()).sum(line => line.coins)
     }
@@ -336,7 +357,8 @@ pub fn Game.play(edit self, move: Move) {
     succeeds and @year == old @year + 1 and @coins >= old @coins
   }
 
-  // Nobody leaves the family, and nobody's hands change. Only a handover changes anyone's years.
+  // Nobody leaves the family, and nobody's hands change. Only a handover or staying on changes
+  // anyone's years.
   claim @family.cooks.size >= old @family.cooks.size
   claim every id, before in old @family.cooks {
     @family.cooks[id].person == if succeeds { old @person_after(id, move) } else { before.person }
@@ -418,6 +440,7 @@ fn Game.carry_out(edit self, move: Move) {
     :visit_home(town) => @give_lesson(town, grandmother)
     :retrain(town, teacher) => @give_lesson(town, teacher)
     :hand_over(town) => @hand_over(town)
+    :stay_on(town) => @stay_on(town)
     :end_year => @end_year()
   }
 }
@@ -474,6 +497,13 @@ fn Game.hand_over(edit self, town: Town) {
   apprentice = @apprentice(town) else panic("a handover with no apprentice is refused")
   @busy += [cook, apprentice]
   @family.hand_over(cook, apprentice, @year)
+}
+
+fn Game.stay_on(edit self, town: Town) {
+  proved require not @is_over() and @staying_refusal(town) is none
+
+  cook = @working_cook(town) else panic("staying on with no cook is refused")
+  @family.stay_on(cook, @apprentice(town), @year + @years_added(town))
 }
 
 // What each open branch will take if the year ends now.

@@ -215,6 +215,14 @@ test "each year of a random game is credited to whoever a plain model has at the
         paid += 20 * (min(30, last_years[cook]) - year + 1)
         cooks[town] = apprentices.swap_remove(town) else panic("a handover needs an apprentice")
       }
+      :stay_on(town) => {
+        cook = cooks.get(town) else panic("staying on needs a cook")
+        for _ in 0..3 {
+          if last_years[cook] == 30 { break }
+          last_years[cook] += 1
+          paid += 30
+        }
+      }
       :visit_home(town) => paid += 30 * town.roads_from_home
       :retrain(_, _) => paid += 200
       :end_year => {

@@ -12,13 +12,14 @@ pub type Move =
   | retrain(town: Town, teacher: CookId)
   | take_apprentice(town: Town, applicant: ApplicantNumber, teacher: CookId)
   | hand_over(town: Town)
+  | stay_on(town: Town)
   | end_year
 
 pub fn Move.teacher(self) -> CookId? {
   match self {
     :hire(_, _, teacher) | :retrain(_, teacher) | :take_apprentice(_, _, teacher) => teacher
     :visit_home(_) => family.grandmother
-    :hand_over(_) | :end_year => none
+    :hand_over(_) | :stay_on(_) | :end_year => none
   }
 }
 
@@ -33,6 +34,8 @@ pub fn visit_price(town: Town) -> Int { 30 * town.roads_from_home }
 
 pub fn pension(years_left: Int) -> Int { 20 * years_left }
 
+pub fn bonus(years_added: Int) -> Int { 30 * years_added }
+
 pub type Refusal =
   | game_over
   | no_cook
@@ -45,6 +48,9 @@ pub type Refusal =
   | has_apprentice
   | no_apprentice
   | leaves_too_soon
+  | not_retiring
+  | has_stayed_on
+  | outstays_apprentice
   | busy(name: Text)
   | too_poor(shortfall: Int)
 
@@ -61,6 +67,9 @@ pub fn Refusal.message(self, has_next_year: Bool) -> Text {
     :has_apprentice => "That branch already has an apprentice."
     :no_apprentice => "That branch has no apprentice."
     :leaves_too_soon => "They would leave too soon."
+    :not_retiring => "That cook isn't about to retire."
+    :has_stayed_on => "That cook has already stayed on once."
+    :outstays_apprentice => "Their apprentice would leave before having the stove."
     :busy(name) if has_next_year => "{name} is busy until next year."
     :busy(name) => "{name} is busy for the rest of the year."
     :too_poor(shortfall) => "You need {shortfall.with_noun("more coin", "more coins")}."

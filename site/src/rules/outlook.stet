@@ -53,7 +53,7 @@ pub fn worth_is_honored(take game: Game, move: Move) -> Bool {
     proof alike_games_end_alike(free, game)
   }
 
-  move is :hire(_, _, _) | :take_apprentice(_, _, _) | :end_year
+  move is :hire(_, _, _) | :take_apprentice(_, _, _) | :stay_on(_) | :end_year
     or shown == game.final_fortune() - without
 }
 

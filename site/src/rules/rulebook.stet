@@ -70,6 +70,26 @@ spec fn Game.has_free_pair(self, town: Town) -> Bool {
     and any id in 1..@family.cooks.size { @waits_in(id, town) and not @busy.has(id) }
 }
 
+// The new last year of a cook who stays on now.
+spec fn Game.stays_through(self) -> Int {
+  if @year <= 27 { @year + 3 } else { 30 }
+}
+
+// Whether a town's cook would agree to stay on, and any apprentice could still follow them.
+spec fn Game.could_stay_on(self, town: Town) -> Bool {
+  (any id, cook in @family.cooks {
+    id != grandmother
+      and @cooks_in(id, town)
+      and cook.person.last_year == @year
+      and not cook.person.has_stayed_on
+  })
+    and every id, cook in @family.cooks {
+      if @waits_in(id, town) {
+        cook.person.last_year > @stays_through() or cook.person.last_year >= 30
+      }
+    }
+}
+
 spec fn Game.allows(self, move: Move) -> Bool {
   @year <= 30 and @price(move) <= @coins and match move {
     :hire(town, _, teacher) => @can_teach_in(teacher, town)
@@ -87,6 +107,7 @@ spec fn Game.allows(self, move: Move) -> Bool {
       and @could_follow(town, applicant)
       and every id, _ in @family.cooks { not @waits_in(id, town) }
     :hand_over(town) => @has_free_pair(town)
+    :stay_on(town) => @year <= 29 and @could_stay_on(town)
     :end_year => true
   }
 }
@@ -99,7 +120,8 @@ spec fn Game.pupil_of(self, move: Move) -> CookId? {
   }
 }
 
-// A handover ends the cook's stay with last year, and begins the apprentice's with this one.
+// A handover ends the cook's stay with last year, and begins the apprentice's with this one. A cook
+// who stays on puts off their apprentice's turn.
 spec fn Game.person_after(self, id: CookId, move: Move) -> Person {
   require id < @family.cooks.size
 
@@ -107,6 +129,12 @@ spec fn Game.person_after(self, id: CookId, move: Move) -> Person {
   match move {
     :hand_over(town) if @cooks_in(id, town) => Person { ..person, last_year: @year - 1 }
     :hand_over(town) if @waits_in(id, town) => Person { ..person, first_year: @year }
+    :stay_on(town) if @cooks_in(id, town) => Person {
+      ..person,
+      last_year: @stays_through(),
+      has_stayed_on: true,
+    }
+    :stay_on(town) if @waits_in(id, town) => Person { ..person, first_year: @stays_through() + 1 }
     else => person
   }
 }
@@ -119,7 +147,7 @@ spec fn Game.attends(self, id: CookId, move: Move) -> Bool {
     :visit_home(town) => id == grandmother or @cooks_in(id, town)
     :retrain(town, teacher) => id == teacher or @cooks_in(id, town)
     :hand_over(town) => @cooks_in(id, town) or @waits_in(id, town)
-    :end_year => false
+    :stay_on(_) | :end_year => false
   }
 }
 

@@ -1,3 +1,4 @@
+// Who has a stove, and until when: apprentices, handovers and staying on.
 import ./diary { Diary }
 import ./family { CookId, grandmother }
 import ./forecast { forecast }
@@ -201,4 +202,121 @@ test "a town's applicants stay the same after a hire, so a namesake can be the a
   namesake = game.family.cooks[id].person
   expect namesake.hands == hired.hands and namesake.name != hired.name
   expect game.cook_name(:lantern_city) == hired.name
+}
+
+const ask_gang = Move.stay_on(:lantern_city)
+
+fn Game.years_served(self, name: Str) -> List<Int> {
+  @ledger.filter(line => line.cook == @id_of(name)).map(line => line.year)
+}
+
+test "staying on costs the purse and the fortune 90, and changes no recipe, teacher or takings" {
+  before = recorded(24)
+  var game = copy before
+  game.play(ask_gang)
+  expect (before.coins, before.fortune(), before.due()) == (14_388, 27_528, 3_209)
+  expect (game.coins, game.fortune()) == (14_298, 27_438) and game.takings() == before.takings()
+  expect game.family.cooks.map(cook => (cook.recipe(), cook.teacher))
+    == before.family.cooks.map(cook => (cook.recipe(), cook.teacher))
+}
+
+test "a cook stays three more years, and only once" {
+  var game = recorded(24)
+  game.play(ask_gang)
+  for year in 24..=27 {
+    game.wait_until(year)
+    expect game.cook_name(:lantern_city) == "Gang" and game.refusal(ask_gang) == :has_stayed_on
+    expect game.is_about_to_shut(:lantern_city) == (year == 27)
+  }
+
+  game.wait_until(28)
+  expect game.is_shuttered(:lantern_city)
+  game.wait_until(31)
+  expect (game.fortune(), game.deductions) == (39_345, 1_820)
+  expect earnings(game)[game.id_of("Gang")] == 5_800
+}
+
+test "no year after the thirtieth is added or paid for" {
+  (year, town, name, price, fortune): (Int, Town, Text, Int, Int) =
+    each((28, :pine_fort, "Lei", 60, 47_446), (29, :heron_port, "Shu", 30, 48_113))
+  var game = recorded(year)
+  expect game.price(:stay_on(town)) == price
+  game.play(:stay_on(town))
+  expect game.family.cooks[game.id_of(name)].person.last_year == 30
+  game.wait_until(31)
+  expect game.fortune() == fortune and game.cook_name(town) == name
+}
+
+test "a free cook who is asked stays free, and a lesson's worth counts their new years" {
+  var game = recorded(24)
+  lesson = Move.retrain(:lantern_city, game.id_of("Jie"))
+  expect game.worth(lesson) == -187
+  game.play(ask_gang)
+  expect game.worth(lesson) == -156 and game.refusal(lesson) is none
+}
+
+test "a busy cook can be asked, and stays busy" {
+  var game = recorded(24)
+  game.play(:retrain(:lantern_city, game.id_of("Jie")))
+  game.play(ask_gang)
+  game.play(:stay_on(:kiln_town))
+  expect (game.coins, game.fortune()) == (14_008, 27_148)
+  expect game.is_busy(game.id_of("Gang")) and game.is_busy(game.id_of("Jie"))
+}
+
+test "each bad request to stay is refused for its own reason" {
+  expect recorded(20).refusal(:stay_on(home)) == :grandmother_stays
+  expect recorded(23).refusal(ask_gang) == :not_retiring
+  expect recorded(25).refusal(ask_gang) == :no_cook
+  last = recorded(30)
+  expect last.family.cooks[last.id_of("Hong")].person.last_year == 30
+  expect last.refusal(:stay_on(:plum_ford)) == :not_retiring
+}
+
+// The recorded game with one apprentice, and then only ended years until the cook's last.
+fn with_apprentice(year: Int, town: Town, name: Str, cook: Str) -> Game {
+  var game = recorded(year)
+  game.play(game.apprenticeship(town, name, cook))
+  game.wait_until(game.family.cooks[game.id_of(cook)].person.last_year)
+  game
+}
+
+test "an apprentice waits for a cook who stays on, and gets no more years for it" {
+  // Gang II's own years end with 28.
+  var game = with_apprentice(18, :lantern_city, "Gang II", "Gang")
+  game.play(ask_gang)
+  game.wait_until(28)
+  expect game.cook_name(:lantern_city) == "Gang II" and game.refusal(ask_gang) is none
+  game.wait_until(31)
+  expect game.years_served("Gang").last() == 27 and game.years_served("Gang II") == [28]
+}
+
+test "a cook can't stay on for so long that their apprentice would never have the stove" {
+  // These apprentices' years end with 27, 29 and 29, and their cooks' would with 27, 30 and 30.
+  (year, town, name, cook): (Int, Town, Text, Text) = each(
+    (17, :lantern_city, "Long II", "Gang"),
+    (21, :salt_marsh, "Qiu", "Feng"),
+    (21, :pine_fort, "Kai", "Lei"),
+  )
+  expect with_apprentice(year, town, name, cook).refusal(:stay_on(town)) == :outstays_apprentice
+}
+
+test "an apprentice who stays to the end can wait to the end, unless the stove is handed over" {
+  var game = with_apprentice(22, :salt_marsh, "An", "Feng")
+  game.play(:stay_on(:salt_marsh))
+  game.wait_until(28)
+  expect game.price(:hand_over(:salt_marsh)) == 60
+  is_handed_over = each(false, true)
+  if is_handed_over { game.play(:hand_over(:salt_marsh)) }
+  game.wait_until(31)
+  expect game.years_served("An").size == if is_handed_over { 3 } else { 0 }
+  expect game.years_served("Feng").last() == if is_handed_over { 27 } else { 30 }
+}
+
+test "an apprentice's turn is the same whether they're taken before the cook is asked, or after" {
+  var first = recorded(24), second = recorded(24)
+  apprenticeship = first.apprenticeship(:lantern_city, "Mei", "Ting")
+  for move in [apprenticeship, ask_gang] { first.play(move) }
+  for move in [ask_gang, apprenticeship] { second.play(move) }
+  expect first == second and first.family.cooks[first.id_of("Mei")].person.first_year == 28
 }
