@@ -5,7 +5,7 @@ import json
 import ./diary { Diary }
 import ./game { Game }
 import ./moves
-import ./players { Player, play_at_random, play_with_apprentices }
+import ./players { Player, play_at_random, play_with_apprentices, play_with_stays }
 import ./recipe { Hands, Recipe }
 import ./towns { Town }
 import ./valley { Valley }
@@ -105,6 +105,20 @@ test "saved games with apprentices and handovers come back the same too" {
   // Some apprentices were handed the stove, and some waited for it.
   expect 0 < handovers < promotions
   expect print.value == 5_481_334_537_937_946_901
+}
+
+test "saved games with cooks who stay on come back the same too" {
+  set_time_limit(120s)
+  var print = Fingerprint {}
+  for valley in 1..=9999 by 400 {
+    (game, made) = play_with_stays(valley)
+    loaded =
+      diary.read(json.encode(Diary { valley, moves: made })) else panic("it should be readable")
+    expect loaded.replay() == game
+    print.add_game(game)
+  }
+
+  expect print.value == 12_399_823_527_093_785_771
 }
 
 test "each town keeps its prices and its roads" {

@@ -196,7 +196,13 @@ test "the ledger of a random game matches a plain model" {
 // Who cooks when, as README.md has it. This follows the moves, and knows nothing of first years.
 test "each year of a random game is credited to whoever a plain model has at the stove" {
   set_time_limit(120s)
-  (game, made) = players.play_with_apprentices(each(1..=12))
+  number = each(1..=12)
+  (game, made) = if each(true, false) {
+    players.play_with_apprentices(number)
+  } else {
+    players.play_with_stays(number)
+  }
+
   var cooks = Map.of([home], town => (town, 0)), apprentices = Map<Town, Int>()
   var last_years: List<Int> = [20], year = 1, paid = 0, credits = List<(Int, Town, Int)>()
   for move in made {
@@ -278,11 +284,16 @@ fn lessons_on_offer(game: Game) -> List<(CookId, Move)> {
   lessons
 }
 
-// Eight random games, as they stood before each move. Half of them have apprentices.
+// Twelve random games, as they stood before each move. Eight have apprentices, and four of those
+// have cooks who stay on.
 fn moments_of_random_games() -> List<Game> {
   var moments = List<Game>()
   for number in 1..=4 {
-    for (_, made) in [players.play_at_random(number), players.play_with_apprentices(number)] {
+    for (_, made) in [
+      players.play_at_random(number),
+      players.play_with_apprentices(number),
+      players.play_with_stays(number),
+    ] {
       var game = Game(number)
       for move in made {
         moments.push(game)
@@ -358,4 +369,19 @@ test "a hire has no worth, and nor has a lesson that waiting wouldn't allow" {
   expect game.worth(:retrain(:plum_ford, 2)) is none
   game.wait_until(21)
   expect game.worth(:visit_home(:tea_steps)) is none
+}
+
+// The comparisons above would say nothing of staying on if these never came up.
+test "the random games have cooks who stay on, with an apprentice waiting and without" {
+  set_time_limit(120s)
+  var is_awaited = List<Bool>()
+  for number in 1..=4 {
+    var game = Game(number)
+    for move in players.play_with_stays(number).1 {
+      if move is :stay_on(town) { is_awaited.push(game.apprentice(town) is not none) }
+      game.play(move)
+    }
+  }
+
+  expect is_awaited.has(true) and is_awaited.has(false)
 }

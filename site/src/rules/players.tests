@@ -40,6 +40,10 @@ fn allowed_handovers(game: Game) -> List<Move> {
   Town.all.map(town => Move.hand_over(town)).filter(move => game.refusal(move) is none)
 }
 
+fn allowed_stays(game: Game) -> List<Move> {
+  Town.all.map(town => Move.stay_on(town)).filter(move => game.refusal(move) is none)
+}
+
 fn vacancies(game: Game) -> List<Move> {
   if game.year > 26 { return [] }
   allowed_lessons(game)
@@ -96,6 +100,26 @@ pub fn play_with_apprentices(valley: ValleyNumber) -> (Game, List<Move>) {
       0..=3 => allowed_lessons(game)
       4..=5 => allowed_apprenticeships(game)
       6 => allowed_handovers(game)
+      else => []
+    }
+
+    move = rng.choice(choices) else Move.end_year
+    game.play(move) catch refusal { panic("{refusal.message(game.has_next_year())}") }
+    made.push(move)
+  }
+
+  (game, made)
+}
+
+// The same again, with cooks who are asked to stay on.
+pub fn play_with_stays(valley: ValleyNumber) -> (Game, List<Move>) {
+  var game = Game(valley), made = List<Move>(), rng = random.new(valley)
+  while not game.is_over() {
+    choices = match rng.below(12) {
+      0..=3 => allowed_lessons(game)
+      4..=5 => allowed_apprenticeships(game)
+      6 => allowed_handovers(game)
+      7..=10 => allowed_stays(game)
       else => []
     }
 
