@@ -1,7 +1,7 @@
 import test_tabs { BrowserTab, css, open_blank_tab, open_tab }
 import ./rules/family { Family }
 import ./rules/moves { Move }
-import ./rules/players { Player, play_with_apprentices }
+import ./rules/players { Player, play_with_apprentices, play_with_stays }
 import ./visits { open_after, open_offers, three_branches, years }
 
 with test_tabs
@@ -142,6 +142,15 @@ test "a whole game with apprentices and handovers ends as the rules say too" {
   for move in moves { make_move(tab, move, expected.family) }
   expect tab.texts(css(".total dd")) == [expected.fortune().with_commas()]
   expect tab.count(css(".place-card")) == expected.family.cooks.size - 1
+}
+
+test "so does a whole game with cooks who stay on" {
+  set_time_limit(5m)
+  (expected, moves) = play_with_stays(45)
+  expect moves.any(move => move is :stay_on(_))
+  tab = open_tab("/")
+  for move in moves { make_move(tab, move, expected.family) }
+  expect tab.texts(css(".total dd")) == [expected.fortune().with_commas()]
 }
 
 fn make_move(tab: BrowserTab, move: Move, family: Family) {

@@ -1,22 +1,13 @@
 // Raising a successor, as a player does it on the page.
 import test_tabs { BrowserTab, css, open_tab }
-import ./rules/diary
 import ./rules/flavor { Flavor }
 import ./rules/towns { Town }
-import ./visits { open_after, open_offers, recorded_until, three_branches, years }
+import ./visits {
+  errands, only_end_the_years, open_after, open_offers, recorded_until, take_apprentice,
+  three_branches, warnings, years,
+}
 
 with test_tabs
-
-fn take_apprentice(tab: BrowserTab, town: Town, name: Str, teacher: Str) {
-  open_offers(tab, town, "Take an apprentice")
-  tab.click("Taught by {teacher}")
-  tab.click("Take {name} for 100")
-}
-
-fn errands(tab: BrowserTab, town: Town) -> List<Text> {
-  tab.press_in(css("#town-{town.name}"), "enter")
-  tab.texts(css(".errands button"))
-}
 
 test "an apprentice's card compares them with today's cook, unless they'd leave too soon" {
   tab = open_after(recorded_until(18))
@@ -106,13 +97,6 @@ test "apprenticeships are withdrawn when the cook retires in another tab" {
   expect second.count(css(".offer")) == 3
   first.click("End the year")
   expect second.count(css(".offer")) == 0
-}
-
-// The page as it would be if the years were only ended from here on. The first tab is closed.
-fn only_end_the_years(tab: BrowserTab) -> BrowserTab {
-  saved = diary.read(tab.stored(:local, "diary") else "") else panic("a game is saved")
-  tab.close()
-  open_after(saved.moves + years(30 - saved.moves.count(move => move == :end_year)))
 }
 
 fn teachers(tab: BrowserTab, town: Town, errand: Str) -> List<Text> {
@@ -246,8 +230,6 @@ test "the panel says when only a handover would give an apprentice the stove" {
   expect errands(ended, :tea_steps) == [] and ended.count(css(".apprentice .note")) == 0
   expect ended.texts(css(".apprentice h3")) == ["Hui II apprentice, stays to the end"]
 }
-
-fn warnings(tab: BrowserTab) -> List<Text> { tab.texts(css(".town:has(.retiring) .name")) }
 
 test "the map and the news warn of each retirement that no apprentice covers" {
   set_time_limit(120s)

@@ -7,7 +7,7 @@ import ./rules/moves { Move }
 import ./rules/valley { ValleyNumber }
 import ./rules/towns { Town, home }
 
-pub type Errand = hire | visit_home | retrain | take_apprentice | hand_over
+pub type Errand = hire | visit_home | retrain | take_apprentice | hand_over | stay_on
 
 live saved = storage.slot(
   "diary",

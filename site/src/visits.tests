@@ -1,4 +1,4 @@
-// Opens the page partway through a game.
+// Opens the page partway through a game, and takes the steps that several page tests share.
 import json
 import test_tabs { BrowserTab, css, open_blank_tab }
 import ./rules/diary { Diary }
@@ -18,6 +18,26 @@ pub fn open_offers(tab: BrowserTab, town: Town, errand: Str) {
   tab.press_in(css("#town-{town.name}"), "enter")
   labels = tab.texts(css(".errands button"))
   tab.click(labels.first_where(label => label.starts_with(errand)) else panic("no {errand} button"))
+}
+
+pub fn take_apprentice(tab: BrowserTab, town: Town, name: Str, teacher: Str) {
+  open_offers(tab, town, "Take an apprentice")
+  tab.click("Taught by {teacher}")
+  tab.click("Take {name} for 100")
+}
+
+pub fn errands(tab: BrowserTab, town: Town) -> List<Text> {
+  tab.press_in(css("#town-{town.name}"), "enter")
+  tab.texts(css(".errands button"))
+}
+
+pub fn warnings(tab: BrowserTab) -> List<Text> { tab.texts(css(".town:has(.retiring) .name")) }
+
+// The page as it would be if the years were only ended from here on. The first tab is closed.
+pub fn only_end_the_years(tab: BrowserTab) -> BrowserTab {
+  saved = diary.read(tab.stored(:local, "diary") else "") else panic("a game is saved")
+  tab.close()
+  open_after(saved.moves + years(30 - saved.moves.count(move => move == :end_year)))
 }
 
 // Leads to year 4 in the first valley. The page tests' figures were worked out by hand from the

@@ -254,6 +254,11 @@ pub fn Game.wants_apprentice(self, town: Town) -> Bool {
   @has_next_year() and @working_cook(town) is not none and @apprentice(town) is none
 }
 
+// Whether a town's cook would agree to stay on, even if the purse or an apprentice is in the way.
+pub fn Game.would_stay_on(self, town: Town) -> Bool {
+  @refusal(:stay_on(town)) is none | some(:too_poor(_)) | some(:outstays_apprentice)
+}
+
 // Whether a town's cook is in their last year, with nobody to follow them and a year still to come.
 pub fn Game.is_about_to_shut(self, town: Town) -> Bool {
   claim result

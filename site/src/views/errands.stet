@@ -26,6 +26,7 @@ table label(errand: Errand, is_shuttered: Bool) -> Str {
   :retrain         | _     => "Retrain"
   :take_apprentice | _     => "Take an apprentice"
   :hand_over       | _     => "Hand over the stove"
+  :stay_on         | _     => "Ask to stay"
 }
 
 // One of an errand's moves, which all cost the same. It's none if the errand makes no sense here.
@@ -39,6 +40,9 @@ fn example_move(game: Game, town: Town, errand: Errand) -> Move? {
       return game.working_cook(town).map(cook => Move.take_apprentice(town, 0, cook))
     :take_apprentice => []
     :hand_over => [:hand_over(town)]
+    // This is offered even if an apprentice couldn't wait so long, and the card then says so.
+    :stay_on if game.would_stay_on(town) => return Move.stay_on(town)
+    :stay_on => []
   }
 
   moves.first_where(move => game.is_conceivable(move))

@@ -9,7 +9,7 @@ import ../rules/towns { Town }
 import ../rules/valley { applicants_per_town }
 import ../session { Errand }
 import ./dumpling { DumplingIcon }
-import ./offer { Offer }
+import ./offer { Offer, StayOffer }
 import ./words { signed, tenure }
 
 pub view LessonDialog(game: Game, town: Town, errand: Errand, on.close) {
@@ -22,7 +22,7 @@ pub view LessonDialog(game: Game, town: Town, errand: Errand, on.close) {
 
   <dialog.Dialog
     class="lesson"
-    class.single={errand is :visit_home | :hand_over}
+    class.single={errand is :visit_home | :hand_over | :stay_on}
     aria-labelledby="lesson-title"
     on.close={on.close()}
   >
@@ -34,7 +34,7 @@ pub view LessonDialog(game: Game, town: Town, errand: Errand, on.close) {
     </p>
     if errand is :hire | :take_apprentice {
       <TeacherChoice game={game} town={town} errand={errand} chosen={edit @teacher}/>
-    } else if game.working_cook(town) is some(id) {
+    } else if errand != :stay_on and game.working_cook(town) is some(id) {
       pupil = game.family.cooks[id].person
       <p class="terms">
         "{pupil.name} stays {tenure(pupil)}. "
@@ -44,12 +44,18 @@ pub view LessonDialog(game: Game, town: Town, errand: Errand, on.close) {
     }
     <div class="offers">
       for i, move in offers(game, town, errand, @teacher) key i {
-        <Offer game={game} town={town} move={move} on.accept={choose(move)}/>
+        if move is :stay_on(_) {
+          <StayOffer game={game} town={town} on.accept={choose(move)}/>
+        } else {
+          <Offer game={game} town={town} move={move} on.accept={choose(move)}/>
+        }
       }
     </div>
     <footer>
       <p class="note">
-        if game.has_next_year() {
+        if errand == :stay_on {
+          "Each cook agrees only once."
+        } else if game.has_next_year() {
           "Yearly figures are for the whole chain, on today's roads, once travelers have tried the recipe."
         } else {
           "Figures are for the whole chain."
@@ -68,6 +74,7 @@ fn title(town: Town, errand: Errand) -> Text {
     :retrain => "Who will retrain the cook in {town.label}?"
     :take_apprentice => "Who will be the apprentice in {town.label}?"
     :hand_over => "Handing over the stove"
+    :stay_on => "Asking the cook to stay"
   }
 }
 
@@ -77,6 +84,7 @@ table explanation(errand: Errand) -> Str {
   :retrain         => "The cook starts over from a new teacher's recipe. Their own pupils carry on as before."
   :take_apprentice => "An apprentice learns now, and must stay longer than today's cook, or to the end. The figures compare them at the stove with that cook."
   :hand_over       => "The cook retires at once, with a pension for each year that they had left, and the apprentice cooks this year."
+  :stay_on         => "The cook puts off retiring, for a bonus that comes out of your fortune. It takes nobody's time."
 }
 
 fn offers(game: Game, town: Town, errand: Errand, teacher: CookId?) -> List<Move> {
@@ -89,6 +97,7 @@ fn offers(game: Game, town: Town, errand: Errand, teacher: CookId?) -> List<Move
     :visit_home => [:visit_home(town)]
     :retrain => ranked_retrainings(game, town)
     :hand_over => [:hand_over(town)]
+    :stay_on => if game.would_stay_on(town) { [:stay_on(town)] } else { [] }
   }
 }
 

@@ -1,3 +1,4 @@
+import ../rules/family { Person }
 import ../rules/flavor { describe }
 import ../rules/forecast { Forecast, forecast, yearly_figure }
 import ../rules/game { Game, last_year }
@@ -12,7 +13,6 @@ import ./words { signed, tenure }
 pub view Offer(game: Game, town: Town, move: Move, on.accept) {
   outcome = forecast(game, move) else return
   (pupil, teacher) = (outcome.pupil, outcome.teacher.person)
-  refusal = game.refusal(move)
   label = match move {
     :hire(_, _, _) => "Hire {pupil.name}"
     :take_apprentice(_, _, _) => "Take {pupil.name}"
@@ -42,13 +42,45 @@ pub view Offer(game: Game, town: Town, move: Move, on.accept) {
       <p class="note falls-free">"The stove falls free in year {pupil.first_year}."</p>
     }
     <Figures game={game} move={move} outcome={outcome}/>
-    <button class="primary" disabled={refusal is not none} on.click={on.accept()}>
-      "{label} for {game.price(move).with_commas()}"
-    </button>
-    if refusal is some(reason) {
-      <p class="note refusal">{reason.message(game.has_next_year())}</p>
-    }
+    <PayButton game={game} move={move} label={label} on.accept={on.accept()}/>
   </article>
+}
+
+// Keeping a town's cook. Nothing is taught, so it has today's dumpling and no figures.
+pub view StayOffer(game: Game, town: Town, on.accept) {
+  id = game.working_cook(town) else return
+  cook = game.family.cooks.get(id) else return
+  kept = Person { ..cook.person, last_year: cook.person.last_year + game.years_added(town) }
+
+  <article class="sheet offer">
+    <h3>{kept.name} <small>" would stay {tenure(kept)}"</small></h3>
+    <div class="sum" aria-hidden="true"><DumplingIcon recipe={cook.recipe()} size={66}/></div>
+    <p class="outcome">{describe(cook.recipe())}</p>
+    <RecipeBars recipe={cook.recipe()} taste={game.valley.taste(town)}/>
+    if game.apprentice(town) is some(next) and game.family.cooks.get(next) is some(apprentice) {
+      <p class="note falls-free">
+        "{apprentice.person.name}, the apprentice, stays {tenure(apprentice.person)} and "
+        if kept.last_year < last_year {
+          "would wait until year {kept.last_year + 1}."
+        } else {
+          "would only have the stove if it's handed over."
+        }
+      </p>
+    }
+    <PayButton game={game} move={:stay_on(town)} label="Keep {kept.name}" on.accept={on.accept()}/>
+  </article>
+}
+
+// If the move is refused, the button is disabled and has the reason below it.
+view PayButton(game: Game, move: Move, label: Str, on.accept) {
+  refusal = game.refusal(move)
+
+  <button class="primary" disabled={refusal is not none} on.click={on.accept()}>
+    "{label} for {game.price(move).with_commas()}"
+  </button>
+  if refusal is some(reason) {
+    <p class="note refusal">{reason.message(game.has_next_year())}</p>
+  }
 }
 
 // A lesson or a handover leads with its worth, and a hire with its yearly figure while there's a

@@ -204,7 +204,7 @@ fn looks_ahead(tab: BrowserTab) -> (Bool, Bool, Bool) {
   )
 }
 
-test "every offer looks ahead in year 29, and none does in year 30" {
+test "every offer but staying on looks ahead in year 29, and none does in year 30" {
   set_time_limit(120s)
   year = each(29, 30)
 
@@ -221,7 +221,12 @@ test "every offer looks ahead in year 29, and none does in year 30" {
     for label in tab.texts(css(".errands button")) {
       tab.click(label)
       errands.add(label.cut(' ').0)
-      seen.add(looks_ahead(tab))
+      if label.starts_with("Ask to stay") {
+        expect year == 29 and looks_ahead(tab) == (false, false, false)
+      } else {
+        seen.add(looks_ahead(tab))
+      }
+
       refusals += tab.count(css(".refusal"))
       tab.press("escape")
     }
