@@ -105,6 +105,7 @@ test "the rules can be read and put away" {
   expect tab.has_text(css("dialog"), "double in year 9, and again in year 23")
   expect tab.has_text(css("dialog"), "An apprentice costs 100")
     and tab.has_text(css("dialog"), "a pension of 20")
+  expect tab.has_text(css("dialog"), "to stay 3 more years (none after year 30), for a bonus of 30")
   tab.click("Back to the stove")
   expect tab.count(css("dialog")) == 0
 }

@@ -162,7 +162,8 @@ test "a handover in the last year has no yearly figure, and the verdict counts i
   )
   tab.click(choice)
   tab.click("End the year")
-  expect tab.texts(css(".sums dt"))[2] == "Less visits, retraining, apprentices and pensions"
+  expect tab.texts(css(".sums dt"))[2]
+    == "Less visits, retraining, apprentices, pensions and bonuses"
   expect tab.texts(css(".sums dd"))[2..] == [deductions, fortune]
   cards = tab.texts(css(".place-card text"))
   expect cards[cards.size - 2..] == ["Hui II", earned]

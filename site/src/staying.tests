@@ -181,3 +181,14 @@ test "the offer is withdrawn when another tab takes it, or lets the cook retire"
   if each(true, false) { ask_to_stay(first, :lantern_city) } else { first.click("End the year") }
   expect second.count(css(".offer")) == 0
 }
+
+test "the verdict's sums count a bonus as soon as it's paid, and say so" {
+  tab = open_after(recorded_until(24) + [:stay_on(:lantern_city)])
+  tab.click("Tasting chart")
+  expect tab.texts(css(".sums :is(dt, dd)"))[4..] == [
+    "Less visits, retraining, apprentices, pensions and bonuses",
+    "1,820",
+    "Your fortune",
+    "27,438",
+  ]
+}

@@ -1,7 +1,8 @@
 import widgets/dialog
 import ../rules/family { grandmothers_last_year }
+import ../rules/game { last_year, most_years_added }
 import ../rules/market { Era }
-import ../rules/moves { apprentice_price, pension }
+import ../rules/moves { apprentice_price, bonus, pension }
 import ../rules/recipe { Hands, original }
 import ./dumpling { DumplingIcon }
 import ./hand { Hand }
@@ -47,8 +48,13 @@ pub view HelpDialog(on.close) {
       "Any cook but Grandmother can hand over early, for a pension of {pension(1)} for each year left."
     </p>
     <p>
+      <b>"Keep a good cook. "</b>
+      "In their last year, any cook but Grandmother can be asked, once, to stay {most_years_added} more years "
+      "(none after year {last_year}), for a bonus of {bonus(1)} for each year added."
+    </p>
+    <p>
       <b>"You have thirty years. "</b>
-      "Your fortune is all your takings, less visits, retraining, apprentices and pensions. "
+      "Your fortune is all your takings, less visits, retraining, apprentices, pensions and bonuses. "
       "Branches and hired successors come only out of your purse."
     </p>
     <footer><button class="primary" on.click={on.close()}>"Back to the stove"</button></footer>

@@ -31,7 +31,7 @@ pub view TopBar(game: Game) {
       <div><dt>"Purse"</dt><dd>{game.coins.with_commas()}</dd></div>
       <div
         tabindex="0"
-        data-tip="Your score: all takings, less visits home, retraining, apprentices and pensions"
+        data-tip="Your score: all takings, less visits home, retraining, apprentices, pensions and bonuses"
       >
         <dt>"Fortune"</dt><dd>{game.fortune().with_commas()}</dd>
       </div>

@@ -22,7 +22,7 @@ pub view Verdict(game: Game) {
       </div>
       <div><dt>"Accidents"</dt><dd>{accidents.with_commas()}</dd></div>
       <div>
-        <dt>"Less visits, retraining, apprentices and pensions"</dt>
+        <dt>"Less visits, retraining, apprentices, pensions and bonuses"</dt>
         <dd>{game.deductions.with_commas()}</dd>
       </div>
       <div class="total"><dt>"Your fortune"</dt><dd>{game.fortune().with_commas()}</dd></div>
