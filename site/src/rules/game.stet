@@ -201,6 +201,10 @@ pub fn Game.price(self, move: Move) -> Int {
     }
   }
 
+  claim if move is :stay_on(town) and @agrees_to_stay(town) {
+    result == 30 * (@stays_through() - @year)
+  }
+
   match move {
     :hire(town, _, _) => if @latest_cook(town) is none {
       moves.opening_price(town, @branch_count())
@@ -256,6 +260,8 @@ pub fn Game.wants_apprentice(self, town: Town) -> Bool {
 
 // Whether a town's cook would agree to stay on, even if the purse or an apprentice is in the way.
 pub fn Game.would_stay_on(self, town: Town) -> Bool {
+  claim result == @agrees_to_stay(town)
+
   @refusal(:stay_on(town)) is none | some(:too_poor(_)) | some(:outstays_apprentice)
 }
 
@@ -369,6 +375,20 @@ pub fn Game.play(edit self, move: Move) {
     @family.cooks[id].person == if succeeds { old @person_after(id, move) } else { before.person }
   }
 
+  // Nobody stays on twice: a stay only grows for someone who hasn't yet, and that's never
+  // forgotten.
+  claim every id, before in old @family.cooks {
+    if before.person.has_stayed_on { @family.cooks[id].person.has_stayed_on }
+  }
+
+  claim every id, before in old @family.cooks {
+    if @family.cooks[id].person.last_year > before.person.last_year {
+      id != grandmother
+        and not before.person.has_stayed_on
+        and @family.cooks[id].person.has_stayed_on
+    }
+  }
+
   // A hire or an apprenticeship adds the applicant who was chosen, and no other move adds anyone.
   claim if succeeds and move is :hire(town, applicant, _) | :take_apprentice(town, applicant, _) {
     @family.cooks.size == old @family.cooks.size + 1
@@ -381,6 +401,11 @@ pub fn Game.play(edit self, move: Move) {
   claim if succeeds and move is :take_apprentice(town, _, _) {
     @waits_in(old @family.cooks.size, town)
       and every id, _ in old @family.cooks { @is_working(id) == old @is_working(id) }
+  }
+
+  // Keeping one cook costs nobody else their stove.
+  claim if succeeds and move is :stay_on(_) {
+    every id, _ in @family.cooks { @is_working(id) == old @is_working(id) }
   }
 
   // Only the pupil of a lesson gets another recipe or another teacher.
@@ -467,6 +492,7 @@ pub fn Game.applicants(self, town: Town) -> List<Person> {
     person.town == town
       and person.first_year == @stove_free_from(town)
       and 9 <= person.last_year - @year + 1 <= 16
+      and not person.has_stayed_on
   }
 
   @valley.applicants(@year, town).map(it => Person {
@@ -506,6 +532,10 @@ fn Game.hand_over(edit self, town: Town) {
 
 fn Game.stay_on(edit self, town: Town) {
   proved require not @is_over() and @staying_refusal(town) is none
+  claim @family.cooks.size == old @family.cooks.size
+  claim every id, before in old @family.cooks {
+    @family.cooks[id] == Cook { ..before, person: old @person_after(id, :stay_on(town)) }
+  }
 
   cook = @working_cook(town) else panic("staying on with no cook is refused")
   @family.stay_on(cook, @apprentice(town), @year + @years_added(town))

@@ -71,11 +71,12 @@ pub fn hire_is_honored(take game: Game, move: Move) -> Bool {
   move is not :hire(_, _, _) or shown == game.due() - before
 }
 
-// This claims that a new apprentice leaves every branch's line for this year as it was.
-pub fn apprentice_changes_no_takings(take game: Game, move: Move) -> Bool {
+// This claims that a new apprentice, or a cook's staying on, leaves every branch's line for this
+// year as it was.
+pub fn takings_are_unchanged(take game: Game, move: Move) -> Bool {
   claim result
 
-  if move is not :take_apprentice(_, _, _) { return true }
+  if move is not :take_apprentice(_, _, _) | :stay_on(_) { return true }
   before = game.takings()
   spec earlier = game
   game.play(move) catch _ { return true }

@@ -75,19 +75,23 @@ spec fn Game.stays_through(self) -> Int {
   if @year <= 27 { @year + 3 } else { 30 }
 }
 
-// Whether a town's cook would agree to stay on, and any apprentice could still follow them.
-spec fn Game.could_stay_on(self, town: Town) -> Bool {
-  (any id, cook in @family.cooks {
+// Whether a town's cook is in their last year, and can be asked to stay on.
+spec fn Game.agrees_to_stay(self, town: Town) -> Bool {
+  @year <= 29 and any id, cook in @family.cooks {
     id != grandmother
       and @cooks_in(id, town)
       and cook.person.last_year == @year
       and not cook.person.has_stayed_on
-  })
-    and every id, cook in @family.cooks {
-      if @waits_in(id, town) {
-        cook.person.last_year > @stays_through() or cook.person.last_year >= 30
-      }
+  }
+}
+
+// Whether any apprentice in a town would outlast a cook who stayed on, or stays to the end.
+spec fn Game.apprentice_can_wait(self, town: Town) -> Bool {
+  every id, cook in @family.cooks {
+    if @waits_in(id, town) {
+      cook.person.last_year > @stays_through() or cook.person.last_year >= 30
     }
+  }
 }
 
 spec fn Game.allows(self, move: Move) -> Bool {
@@ -107,7 +111,7 @@ spec fn Game.allows(self, move: Move) -> Bool {
       and @could_follow(town, applicant)
       and every id, _ in @family.cooks { not @waits_in(id, town) }
     :hand_over(town) => @has_free_pair(town)
-    :stay_on(town) => @year <= 29 and @could_stay_on(town)
+    :stay_on(town) => @agrees_to_stay(town) and @apprentice_can_wait(town)
     :end_year => true
   }
 }
