@@ -128,10 +128,22 @@ button makes. They hold for every call that returns.
   year. Its apprentice is then either still waiting or at the stove.
 - Taking an apprentice costs 100, leaves everyone at their stove, and changes no line of this year's
   takings. Neither that nor a handover changes an existing cook's recipe or teacher.
-- Only a handover changes anyone's years. It ends the cook's with last year, begins the apprentice's
-  with this one, and costs 20 for each year that the cook had left, through year 30.
+- Only a handover or a cook's staying on changes anyone's years. A handover ends the cook's with
+  last year, begins the apprentice's with this one, and costs 20 for each year that the cook had
+  left, through year 30.
 - The towns to warn of are just those whose cook is in their last year with no apprentice, through
   year 29.
+
+**Staying on**
+
+- A cook can stay on exactly when it's their last year, it's year 29 or earlier, they aren't
+  Grandmother and haven't stayed on before, any apprentice can wait, and the purse covers it.
+- It adds three years, but none after year 30, at 30 coins each. An apprentice's turn moves to the
+  year after, and they're still there for it or stay to the end. Nobody else's years change.
+- It changes no recipe, no teacher and no line of this year's takings, and leaves everyone as busy
+  or as free as they were.
+- No cook's stay is lengthened twice. That holds for a replayed save too, whose moves go by the same
+  rules.
 
 **Diners and the ledger**
 
@@ -153,8 +165,8 @@ button makes. They hold for every call that returns.
 **Money and the tasting**
 
 - The purse is never negative, and is the starting coins plus takings less spending. The fortune is
-  takings less visits, retraining, apprentices and pensions. Until the game is over you can always
-  end the year, and are no poorer for it.
+  takings less visits, retraining, apprentices, pensions and bonuses. Until the game is over you can
+  always end the year, and are no poorer for it.
 - The cooks' earnings that go into the tasting chart match the ledger, and add up to all takings.
   The takings from accidents, and each year's by flavor, go by what was served at the time.
 - Each honor goes to the descendant with the best figure for it, or to the first hired if they tie.
@@ -174,15 +186,16 @@ button makes. They hold for every call that returns.
 - **What the claims take as given:** the prices of branches, successors, visits and retraining, the
   starting coins, the roads, where each rank begins, which name an accident gets, and how a valley's
   tastes and applicants are dealt and looked up.
-- **That a save outlasts a change.** fingerprints.tests pins each town's prices and roads, the tastes
-  and applicants of all 9,999 valleys, and the cooks, ledger, purse and fortune of fifty games, and
-  of 25 more with apprentices. One finished game is also kept as saved text.
+- **That a save outlasts a change.** fingerprints.tests pins each town's prices and roads, the
+  tastes and applicants of all 9,999 valleys, and the cooks, ledger, purse and fortune of fifty
+  games, of 25 more with apprentices, and of 25 with cooks who stay on. One finished game is also
+  kept as saved text.
 - **The rest of the rules:** the reason that a refusal gives, the yearly figures, the teachers' best
   figures, the figures of an offer that has to wait, the order of retrainings, the honors' titles
   and the figures beside them, namesakes and the news. So is that the later years before an
   apprentice's turn come out the same as in a game without them.
 - **The page:** its storage, its controls and all that's drawn. Page tests read figures and drawings
-  back against answers worked out by hand, and two play whole games. Others press each button
+  back against answers worked out by hand, and three play whole games. Others press each button
   twice, play from a tab that has fallen behind, open damaged saves, pick towns in windows of many
   sizes, tab through each picture, and measure the chart's names with up to ninety cooks.
 
@@ -206,4 +219,4 @@ parts.
 - tree_view draws an outline that folds, and the family is meant to be seen whole, by generation.
 - zoomable isn't needed for twelve towns. On a phone the map scrolls sideways.
 - undo keeps copies of a value, and here dropping the last saved move does the job.
-- menus and shortcuts would have little to hold, since a town has three buttons at most.
+- menus and shortcuts would have little to hold, since a town has four buttons at most.
