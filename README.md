@@ -103,8 +103,9 @@ The rest was decided as follows.
 
 ## What's proved
 
-The proofs cover site/src/rules, and stop there. None says what the page draws, or which move a
-button makes. They hold for every call that returns.
+The proofs are about the rules in site/src/rules, and hold for every call that returns. None says
+what the page draws, which move a button makes, or that the browser keeps a save. They also take the
+valley and some prices as given, as the next section says.
 
 **Cooks and lessons**
 
@@ -112,7 +113,7 @@ button makes. They hold for every call that returns.
   recipe is always the original. She begins alone, and cooks at home through year 20.
 - No move removes a cook or changes their hands. Only a lesson's pupil gets a new recipe or
   teacher, and that recipe is the teacher's, scaled by the pupil's measures to the nearest point
-  and kept from 25% to 300%. It's the recipe that the move's forecast gave.
+  and kept from 25% to 300%. It's the recipe that the offer promised.
 - A move is allowed exactly when the rules above allow it and the purse covers its price. So a
   retired cook retrains nobody. A refused move changes nothing.
 - Nobody gives or takes two lessons in a year, counting a handover as one, and a lesson takes nobody
@@ -122,28 +123,29 @@ button makes. They hold for every call that returns.
 
 **Apprentices**
 
-- A town has one apprentice at most. Their turn begins the year after the cook's last, and until
-  then they serve nobody, teach nobody and take no more lessons.
-- A branch with an apprentice has a cook and a line of takings after any move, so it never misses a
-  year. Its apprentice is then either still waiting or at the stove.
-- Taking an apprentice costs 100, leaves everyone at their stove, and changes no line of this year's
-  takings. Neither that nor a handover changes an existing cook's recipe or teacher.
-- Only a handover or a cook's staying on changes anyone's years. A handover ends the cook's with
-  last year, begins the apprentice's with this one, and costs 20 for each year that the cook had
-  left, through year 30.
-- The towns to warn of are just those whose cook is in their last year with no apprentice, through
-  year 29.
+- A town has one apprentice at most. Their turn begins the year after the cook's last, so it never
+  comes if the cook is still there at the end. While they wait they serve nobody, teach nobody and
+  take no more lessons.
+- A branch with an apprentice never misses a year. After any move it has a cook, and its apprentice
+  is either still waiting or at the stove.
+- Taking an apprentice costs 100, leaves everyone at their stove, and changes no branch's takings
+  this year. Neither that nor a handover changes an existing cook's recipe or teacher.
+- Only a handover or a cook's staying on changes anyone's years. A handover retires the cook at
+  once, and the apprentice cooks this year. It costs 20 for each year that the cook had left,
+  counting this one and none after year 30.
+- Through year 29, a town is due a warning exactly when its cook is in their last year with no
+  apprentice.
 
 **Staying on**
 
-- A cook can stay on exactly when it's their last year, it's year 29 or earlier, they aren't
-  Grandmother and haven't stayed on before, any apprentice can wait, and the purse covers it.
+- Through year 29, any cook but Grandmother can stay on in their last year, if the purse covers it
+  and they haven't before. If they have an apprentice, that one must still stay longer than the
+  cook, or to the end. Nobody else can stay on.
 - It adds three years, but none after year 30, at 30 coins each. An apprentice's turn moves to the
-  year after, and they're still there for it or stay to the end. Nobody else's years change.
-- It changes no recipe, no teacher and no line of this year's takings, and leaves everyone as busy
-  or as free as they were.
-- No cook's stay is lengthened twice. That holds for a replayed save too, whose moves go by the same
-  rules.
+  year after the cook's new last one. Nobody else's years change.
+- It changes no recipe, no teacher and no branch's takings this year, and leaves everyone as busy or
+  as free as they were.
+- Nobody stays on twice, even in a save that's replayed.
 
 **Diners and the ledger**
 
@@ -152,15 +154,17 @@ button makes. They hold for every call that returns.
 - A line's coins are exactly what that town's households and travelers order by the rules above.
   Travelers come from every branch one road away that has a line for the year before, and from no
   other. They remember the dumpling on that line.
-- A dumpling that's nearer to a household's taste never sells it less. A more different memory never
-  sells more, and a gap of 28 points costs a plate from anyone who would have bought one.
+- A household never buys less of a dumpling that's nearer to its taste. A traveler never buys more
+  for remembering a dumpling that's further from this one. If the two are 28 points apart or more,
+  the traveler buys fewer plates than taste alone would sell, unless that's already none.
 
 **Offers**
 
 - A visit home, a retraining or a handover that's allowed has a worth. If you take it and then only
   end the years, your fortune differs from what it would have been by exactly that.
-- A hire that's allowed changes this year's takings by exactly its figure for this year, and ending
-  the year pays exactly the figure for End the year.
+- A hire that's allowed changes this year's takings by exactly its figure for this year. The yearly
+  figure, on this card or any other, is only tested.
+- Ending the year pays exactly the figure for End the year.
 
 **Money and the tasting**
 
@@ -168,24 +172,24 @@ button makes. They hold for every call that returns.
   takings less visits, retraining, apprentices, pensions and bonuses. Until the game is over you can
   always end the year, and are no poorer for it.
 - The cooks' earnings that go into the tasting chart match the ledger, and add up to all takings.
-  The takings from accidents, and each year's by flavor, go by what was served at the time.
+- Takings count as faithful or as accidents, and under a flavor, by what was served at the time.
 - Each honor goes to the descendant with the best figure for it, or to the first hired if they tie.
-  A line's figure includes all who now descend from its head. A fortune gets the highest rank that
-  it reaches.
+  The richest line counts a cook and all who now descend from them.
+- A fortune gets the highest rank that it reaches.
 
 **Saving**
 
 - Saved text is only accepted if all of its moves can be played, in order. A move is written down
   exactly when it's allowed. Undo drops just the last move, and never the end of a year.
 - A game whose moves can be played is read back from its saved text with the same valley and moves.
-- Making a move or replaying a save never panics, unless following a line of teachers runs out of
-  stack.
+- The rules never panic in making a move or replaying a save's moves, unless following a line of
+  teachers runs out of stack. That damaged text is refused without a panic is only tested.
 
 ## What's only tested
 
 - **What the claims take as given:** the prices of branches, successors, visits and retraining, the
-  starting coins, the roads, where each rank begins, which name an accident gets, and how a valley's
-  tastes and applicants are dealt and looked up.
+  starting coins, the roads, the towns' sizes, where each rank begins, which name an accident gets,
+  and how a valley's tastes and applicants are dealt and looked up.
 - **That a save outlasts a change.** fingerprints.tests pins each town's prices and roads, the
   tastes and applicants of all 9,999 valleys, and the cooks, ledger, purse and fortune of fifty
   games, of 25 more with apprentices, and of 25 with cooks who stay on. One finished game is also
