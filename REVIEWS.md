@@ -55,3 +55,41 @@ of the last two tickets added a move that the version before it can't read.
 5. **Should year 30 still promise travelers?** In a new game, end 29 years and hire for Old Well.
    Under Travelers, the panel says "They come a year after eating at a neighboring branch", though
    no year is left. README.md says that in year 30 nothing mentions next year.
+
+## 2027-01-08, of 2695406
+
+I found no new bug. The code is as it was for the review above, so its bug and its questions stand.
+
+### What I tried
+
+I read the rules and the views, and tried the built page in Chromium where that review hadn't.
+
+- The tasting of 22 finished games, with 18 to 97 cooks. The table, the yearly bars and the verdict
+  added up to the same takings, and no dumpling on the chart was hidden by others.
+- The table sorted by each column, and printed. With 97 cooks, scrolling reached every row at four
+  widths, and with the processor slowed sixfold the retraining offers opened in under a second.
+- Hiring by a tag on the map while another town is picked, and paying and undoing by the keyboard.
+- Coming back by the Back button, or to a frozen tab, after another tab has played on. Both caught up.
+- Storage that's blocked or cleared, and an unreadable save in full storage, which was left whole.
+- Dark mode, high contrast, touch, and the browser's font at 150% and 200%.
+
+### For the owner to decide
+
+1. **Should pork change a dumpling's size on the tasting chart?** Its legend says "The larger the
+   dumpling, the more its cook earned", but a meaty one is also drawn wider. At the end of the
+   recorded game, Jun II (1,532 coins) is a little larger than Lu (1,638) and Feng (1,668). In
+   `Player.shrewd.play(2)`, Ning (2,035) is 18% larger in area than Ping (2,040). The printed
+   figures are right.
+2. **Should a phone show what's only in a tooltip?** Open the finished recorded game on an emulated
+   touch screen, and tap or hold year 1's bar. Nothing appears, where a mouse gets "Year 1: 191
+   coins", and no other part of the page has a past year's takings. A tap on a cook in the tree or
+   the chart shows nothing either. README.md promises these only for the Tab key.
+3. **Should "Takings by flavor" work in high contrast?** With forced colors on, open the recorded
+   game in year 24. All 23 bars and the colors in their key are invisible. The map is fine.
+4. **Should the warning of a failed save come back?** Fill the browser's storage in the recorded
+   game in year 10, end the year, and dismiss "Your changes couldn't be saved on this device". Three
+   more years then end with no warning, and a reload goes from year 14 back to year 10.
+5. **May the top bar cover the button that has the focus?** Open the recorded game in year 24 at 390
+   by 800, and press Shift+Tab from year 1's bar until it reaches the Valley tab. The tab is wholly
+   behind the bar. With the font at 200% in a window of 1024 by 600, and Lantern City picked, so are
+   Retrain, Take an apprentice and Ask to stay.
