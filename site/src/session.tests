@@ -1,6 +1,6 @@
 import json
 import test_tabs { BrowserTab, css, open_blank_tab, role }
-import ./visits { open_after, three_branches, years }
+import ./visits { open_after, recorded_until, three_branches, years }
 
 with test_tabs
 
@@ -93,4 +93,40 @@ test "any saved text is either played or warned of, and isn't lost by looking or
   tab.click("End the year")
   expect tab.count(role(:alert)) == 0
   expect tab.stored(:local, "diary.unread") == text
+}
+
+// A later game, as a newer version of the page might save it.
+fn newer_save() -> Text {
+  later = json.encode(Diary { moves: recorded_until(27) })
+  later.replace(`"end_year"]`, `"end_year","hold_a_fair"]`)
+}
+
+test "an open tab gives way to a save that it can't read, and sets that aside when play goes on" {
+  tab = open_after(recorded_until(24))
+  tab.store(:local, "diary", newer_save())
+  expect tab.texts(css(".figures dd")) == ["1 of 30", "200", "0"]
+  expect tab.is_visible(unreadable_warning) and tab.stored(:local, "diary") == newer_save()
+
+  tab.click("End the year")
+  expect tab.texts(css(".figures dd")) == ["2 of 30", "300", "100"]
+  expect not tab.is_visible(unreadable_warning)
+  expect tab.stored(:local, "diary.unread") == newer_save()
+}
+
+test "a tab that missed a save that it can't read catches up, whichever button is pressed" {
+  set_time_limit(120s)
+  (year, clicks): (Int, List<Text>) = each(
+    (24, ["End the year"]),
+    (24, ["Lantern City", "Retrain · 200", "Learn from Feng for 200"]),
+    (24, ["Lantern City", "Ask to stay · 90", "Keep Gang for 90", "Undo"]),
+    (24, ["New game", "Start"]),
+    (1, ["End the year"]),
+  )
+  tab = open_after(recorded_until(year))
+  for label in clicks[..clicks.size - 1] { tab.click(label) }
+  tab.store(:local, "diary", newer_save(), is_heard: false)
+  tab.click(clicks[clicks.size - 1])
+  expect tab.stored(:local, "diary") == newer_save()
+  expect tab.texts(css(".figures dd")) == ["1 of 30", "200", "0"]
+  expect tab.is_visible(unreadable_warning)
 }
