@@ -1,6 +1,6 @@
 import json
 import test_tabs { BrowserTab, css, open_blank_tab, role }
-import ./visits { open_after, recorded_until, three_branches, years }
+import ./visits { open_after, recorded_until, three_branches, unreadable_warning, years }
 
 with test_tabs
 
@@ -58,9 +58,6 @@ test "a game goes on while it can't be saved, and is saved whole once it can" {
   tab.reload()
   expect tab.texts(css(".figures dd"))[0] == "7 of 30"
 }
-
-const unreadable_warning =
-  "Your saved game couldn't be read, so this is a new one. Playing it will replace the old one."
 
 test "a player is told when a long game no longer replays" {
   tab = open_after(three_branches + years(20) + [:hire(:heron_port, 0, 0)])

@@ -33,6 +33,18 @@ pub fn errands(tab: BrowserTab, town: Town) -> List<Text> {
 
 pub fn warnings(tab: BrowserTab) -> List<Text> { tab.texts(css(".town:has(.retiring) .name")) }
 
+pub const unreadable_warning =
+  "Your saved game couldn't be read, so this is a new one. Playing it will replace the old one."
+
+// Whether all of an element is in a window of this size, and clear of the top bar.
+pub fn is_in_view(tab: BrowserTab, target: Str, width: Int, height: Int) -> Bool {
+  (bar, box) = (tab.bounding_box(css(".game > header")), tab.bounding_box(target))
+  box.y >= max(0.0, bar.y + bar.height)
+    and box.y + box.height <= F64(height)
+    and box.x >= 0.0
+    and box.x + box.width <= F64(width)
+}
+
 // The page as it would be if the years were only ended from here on. The first tab is closed.
 pub fn only_end_the_years(tab: BrowserTab) -> BrowserTab {
   saved = diary.read(tab.stored(:local, "diary") else "") else panic("a game is saved")

@@ -1,5 +1,5 @@
 import test_tabs { BrowserTab, css, open_tab, wait }
-import ../visits { open_after, recorded_until, three_branches, years }
+import ../visits { is_in_view, open_after, recorded_until, three_branches, years }
 
 with test_tabs
 
@@ -44,14 +44,8 @@ test "a traveler complains of a neighbor's new recipe only in the year after try
   expect tab.texts(css(".parties span")) == ["20", "12"]
 }
 
-// Whether all of the panel's heading is in a window of this size, and clear of the top bar.
 fn shows_heading(tab: BrowserTab, width: Int, height: Int) -> Bool {
-  (bar, heading) =
-    (tab.bounding_box(css(".game > header")), tab.bounding_box(css("#town-panel h2")))
-  heading.y >= max(0.0, bar.y + bar.height)
-    and heading.y + heading.height <= F64(height)
-    and heading.x >= 0.0
-    and heading.x + heading.width <= F64(width)
+  is_in_view(tab, css("#town-panel h2"), width, height)
 }
 
 test "the top bar doesn't hide a town that's picked after scrolling down" {

@@ -1,0 +1,134 @@
+// Long sittings at one tab, in which anything may happen to the save between two clicks.
+import json
+import random
+import test_tabs { BrowserTab, css, open_blank_tab, wait }
+import ./rules/diary { Diary }
+import ./visits { is_in_view, open_after, three_branches, unreadable_warning }
+
+with test_tabs
+
+// What another tab may leave in storage: nothing, games, and texts that can't be read.
+fn other_saves() -> List<Text?> {
+  game = json.encode(Diary { moves: three_branches })
+  [
+    none,
+    game,
+    json.encode(Diary {}),
+    game.replace("end_year", "hold_a_fair"),
+    game.replace("bell_hill", "heron_port"),
+    "",
+  ]
+}
+
+fn is_unreadable(saved: Text?) -> Bool { saved is some(text) and diary.read(text) is none }
+
+// All that the page shows, apart from passing messages.
+fn showing(tab: BrowserTab) -> List<Text> {
+  tab.texts(css(".figures dd, .alert, .tag, #town-panel h2, dialog"))
+}
+
+// What a page shows when it opens on this save.
+fn after_reload(saved: Text?) -> List<Text> {
+  tab = open_blank_tab(browser: "another")
+  tab.store(:local, "diary", saved)
+  tab.visit("/")
+  shown = showing(tab)
+  tab.close()
+  shown
+}
+
+data Sitting {
+  tab: BrowserTab,
+  // The save as it was when the tab last had a chance to learn of it.
+  known: Text?,
+}
+
+fn Sitting.saved(self) -> Text? { @tab.stored(:local, "diary") }
+
+fn Sitting.hear_of_the_save(edit self) {
+  if is_unreadable(@saved()) and @saved() != @known {
+    expect showing(@tab) == after_reload(@saved())
+  }
+
+  @known = @saved()
+}
+
+// Presses a button that changes the game.
+fn Sitting.press(edit self, button: Str) {
+  if @tab.count(button) == 0 { return }
+  (before, was_warned) = (@saved(), @tab.is_visible(unreadable_warning))
+  @tab.click(button)
+  if before is some(text) and is_unreadable(before) and @saved() != before {
+    expect was_warned and before == @known
+    expect @tab.stored_keys(:local).any(key => @tab.stored(:local, key) == text)
+  } else if is_unreadable(before) {
+    @hear_of_the_save()
+  }
+
+  @known = @saved()
+}
+
+fn Sitting.play(edit self, choice: Int) {
+  if @tab.count(css("dialog")) == 1 {
+    @press(css("dialog .offer:first-child button:enabled, dialog form .primary"))
+    @tab.press("escape")
+    return
+  }
+
+  match choice {
+    0 => @tab.click("New game")
+    1 => {
+      @tab.press_in(css("#town-plum_ford"), "enter")
+      @tab.click(css(".errands button:first-child"))
+    }
+    2 => @press(css("[aria-label='Undo']:enabled"))
+    else => @press(css("[aria-label='End the year']"))
+  }
+}
+
+test "no click replaces an unreadable save before the tab has shown what a reload would" {
+  set_time_limit(5m)
+  var dice = random.new(each(1, 2, 3))
+  tab = open_after(three_branches)
+  var sitting = Sitting { tab, known: tab.stored(:local, "diary") }
+  saves = other_saves()
+  for _ in 0..150 {
+    wait(1s)
+    match dice.below(16) {
+      0 | 1 => tab.store(:local, "diary", saves[dice.below(saves.size)], is_heard: false)
+      2 | 3 => {
+        text = saves[dice.below(saves.size)]
+        if text == sitting.saved() { continue }
+        tab.store(:local, "diary", text)
+        sitting.hear_of_the_save()
+      }
+      4 | 5 => tab.set_storage_full(dice.below(2) == 0)
+      6 => {
+        tab.reload()
+        sitting.hear_of_the_save()
+      }
+      else => sitting.play(dice.below(5))
+    }
+  }
+}
+
+// End the year is always in view, so it could be pressed by someone who can't see the warning.
+test "the warning of an unreadable save comes into view, however the tab learns of it" {
+  set_time_limit(120s)
+  tab = open_after(three_branches)
+  tab.resize(390, 800)
+  for way in ["by hearing", "by a click", "by a reload"] {
+    for text in ["damaged {way}", "damaged again {way}"] {
+      tab.scroll_by(css("main"), 0.0, 9999.0)
+      wait(1s)
+      expect tab.bounding_box(css(".board")).y < 0.0
+      tab.store(:local, "diary", text, is_heard: way == "by hearing")
+      if way == "by a click" { tab.click("End the year") }
+      if way == "by a reload" { tab.reload() }
+      wait(1s)
+      expect (text, is_in_view(tab, css(".alert"), 390, 800)) == (text, true)
+    }
+
+    tab.click("End the year")
+  }
+}
