@@ -100,6 +100,9 @@ The rest was decided as follows.
 - **A bar, or a cook** in the tree or the chart, shows its figures when the Tab key reaches it, even
   if that scrolls the page.
 - **Tabs** share one game. A tab that has missed a save catches up in place of making its move.
+- **A save that can't be read** gives way to a fresh game, in an open tab as after a reload, even if
+  that tab had moves which it couldn't save. Its dialogs close, and it scrolls to a warning. The
+  next move that's saved copies the old text to "diary.unread" in the browser's storage.
 
 ## What's proved
 
@@ -213,8 +216,7 @@ site/src/rules has the rules, with no vars or views. Begin at family.stet, diner
 rulebook.stet states them again for game.stet's claims, and has to stay apart from the code.
 outlook.stet finds what an offer is worth, by playing it out in a copy of the game.
 site/src/session.stet has the state, and site/src/views draws it. A saved game is a list of moves
-that's replayed. One that can't be read gives way to a fresh game, with a warning, and the first
-move in that copies the old text to "diary.unread" in the browser's storage.
+that's replayed.
 
 The page uses Stet's look (always light), dialog, tabs, toasts, tooltips, icons and data_table.
 tips.stet brings back a tooltip that the focus's own scroll has hidden. The page leaves out these

@@ -9,19 +9,37 @@ import ./rules/towns { Town, home }
 
 pub type Errand = hire | visit_home | retrain | take_apprentice | hand_over | stay_on
 
+const save_key = "diary"
+
 live saved = storage.slot(
-  "diary",
+  save_key,
   Diary {},
   from_text: text => diary.read(text),
-  on.outside_change: if @current.is_over() { @errand = none },
+  on.outside_change: drop_errand_if_over(),
 )
 
-pub live current: Game = @saved.value.replay() catch _ { panic("a diary is checked as it's read") }
+// The slot says nothing when another tab saves text that it can't read.
+live other_tabs = storage.watch(save_key, on.outside_change: _ = catch_up_with_unreadable())
 
-pub live can_undo = @saved.value.can_undo()
+// The saved text that can't be read, as this tab last found it.
+var unreadable_text: Text? = unreadable_save()
+
+// The slot keeps its old game when it finds such text, so a fresh one stands in until it's played.
+var is_standing_in = @unreadable_text is not none
+
+live current_diary: Diary = if @is_standing_in { Diary {} } else { copy @saved.value }
+
+pub live current: Game = @current_diary.replay() catch _ {
+  panic("a diary is checked as it's read")
+}
+
+pub live can_undo = @current_diary.can_undo()
 
 // Whether the game is a fresh one that stands in for a save which couldn't be read.
-pub live is_save_unreadable = @saved.is_unreadable
+pub live is_save_unreadable = @unreadable_text is not none
+
+// How often such a save has taken the place of the game in this tab.
+pub var games_displaced = 0
 
 pub var games_started = 0
 pub var selected: Town = home
@@ -31,6 +49,10 @@ pub var errand: Errand? = none
 
 // The tasting takes the dialog's place, so an errand that was left open would come back later.
 tested claim @errand is none or not @current.is_over()
+
+fn drop_errand_if_over() {
+  if @current.is_over() { @errand = none }
+}
 
 pub fn select(town: Town) {
   @selected = town
@@ -43,7 +65,7 @@ pub fn select(town: Town) {
 pub fn set_errand(next: Errand?) { @errand = next }
 
 pub fn play(move: Move) {
-  var next = copy @saved.value
+  var next = copy @current_diary
   next.add(move) catch refusal {
     return toasts.show(refusal.message(@current.has_next_year()), kind: :warning)
   }
@@ -52,13 +74,17 @@ pub fn play(move: Move) {
 }
 
 pub fn undo() {
-  var next = copy @saved.value
+  var next = copy @current_diary
   next.undo()
   save(next)
 }
 
 pub fn start_over(valley: ValleyNumber) {
   save(Diary { valley })
+  begin_at_home()
+}
+
+fn begin_at_home() {
   @selected = home
   @errand = none
   @games_started += 1
@@ -66,14 +92,46 @@ pub fn start_over(valley: ValleyNumber) {
 
 // Replaces the game that's showing, and no other. A tab that was frozen may have missed a save.
 fn save(next: Diary) {
-  shown = copy @saved.value
-  was_showing = @saved.change(newest => {
+  if catch_up_with_unreadable() or not replace_current(next) {
+    return toasts.show("The game had moved on in another tab, so nothing was done.", kind: :warning)
+  }
+
+  @is_standing_in = false
+  if not @saved.has_failed { @unreadable_text = none }
+}
+
+// Returns false if another game has been saved since.
+fn replace_current(next: Diary) -> Bool {
+  if @is_standing_in {
+    @saved.set(next)
+    return true
+  }
+
+  shown = copy @current_diary
+  @saved.change(newest => {
     if newest != shown { return false }
     newest = copy next
     true
   })
+}
 
-  if not was_showing {
-    toasts.show("The game had moved on in another tab, so nothing was done.", kind: :warning)
+fn unreadable_save() -> Text? {
+  text = try Storage.get(:local, save_key)
+  if diary.read(text) is none { text } else { none }
+}
+
+// Returns true if an unreadable save has come, changed or gone since this tab last looked.
+fn catch_up_with_unreadable() -> Bool {
+  found = unreadable_save()
+  if found == @unreadable_text { return false }
+  @saved.read_again()
+  @unreadable_text = found
+  @is_standing_in = found is not none
+  if @is_standing_in {
+    @games_displaced += 1
+    begin_at_home()
   }
+
+  drop_errand_if_over()
+  true
 }

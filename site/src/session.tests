@@ -1,6 +1,8 @@
 import json
 import test_tabs { BrowserTab, css, open_blank_tab, role }
-import ./visits { open_after, recorded_until, three_branches, unreadable_warning, years }
+import ./visits {
+  open_after, open_offers, recorded_until, three_branches, unreadable_warning, years,
+}
 
 with test_tabs
 
@@ -126,4 +128,16 @@ test "a tab that missed a save that it can't read catches up, whichever button i
   expect tab.stored(:local, "diary") == newer_save()
   expect tab.texts(css(".figures dd")) == ["1 of 30", "200", "0"]
   expect tab.is_visible(unreadable_warning)
+}
+
+test "a tab that was warned follows the next save that it can read, even to the end of a game" {
+  finished = json.encode(Diary { moves: years(30) })
+  tab = open_after(years(30))
+  tab.store(:local, "diary", "dumplings")
+  open_offers(tab, :plum_ford, "Open a branch")
+  tab.store(:local, "diary", finished)
+  expect tab.texts(css(".figures dd")) == ["30 of 30", "2,200", "2,000"]
+  expect not tab.is_visible(unreadable_warning)
+  tab.click("Valley")
+  expect tab.count(css("dialog")) == 0
 }
