@@ -1,7 +1,8 @@
 import json
-import test_tabs { BrowserTab, css, open_blank_tab, role }
+import test_tabs { BrowserTab, css, open_blank_tab, role, wait }
 import ./visits {
-  open_after, open_offers, recorded_until, three_branches, unreadable_warning, years,
+  is_in_view, open_after, open_offers, recorded_until, three_branches, unreadable_warning,
+  unsaved_warning, years,
 }
 
 with test_tabs
@@ -59,6 +60,30 @@ test "a game goes on while it can't be saved, and is saved whole once it can" {
   tab.click("End the year")
   tab.reload()
   expect tab.texts(css(".figures dd"))[0] == "7 of 30"
+}
+
+test "each year that isn't saved brings the warning back into view, until one is" {
+  tab = open_after(recorded_until(10))
+  tab.resize(390, 800)
+  tab.set_storage_full(true)
+  tab.scroll_by(css("main"), 0.0, 9999.0)
+  for _ in 0..4 {
+    tab.click("End the year")
+    wait(1s)
+    expect tab.is_visible(unsaved_warning)
+    expect is_in_view(tab, css("body *", text: unsaved_warning), 390, 800)
+    tab.click("Dismiss")
+    wait(1s)
+    expect not tab.is_visible(unsaved_warning)
+  }
+
+  expect tab.texts(css(".figures dd")) == ["14", "4,794", "7,784"]
+  tab.set_storage_full(false)
+  tab.click("End the year")
+  wait(1s)
+  expect not tab.is_visible(unsaved_warning)
+  tab.reload()
+  expect tab.texts(css(".figures dd")) == ["15", "5,720", "8,710"]
 }
 
 test "a player is told when a long game no longer replays" {

@@ -36,6 +36,8 @@ pub fn warnings(tab: BrowserTab) -> List<Text> { tab.texts(css(".town:has(.retir
 pub const unreadable_warning =
   "Your saved game couldn't be read, so this is a new one. Playing it will replace the old one."
 
+pub const unsaved_warning = "Your changes couldn't be saved on this device."
+
 // Whether all of an element is in a window of this size, and clear of the top bar.
 pub fn is_in_view(tab: BrowserTab, target: Str, width: Int, height: Int) -> Bool {
   (bar, box) = (tab.bounding_box(css(".game > header")), tab.bounding_box(target))
