@@ -103,6 +103,11 @@ fn save(next: Diary) {
 // Returns false if another game has been saved since.
 fn replace_current(next: Diary) -> Bool {
   if @is_standing_in {
+    // The slot wouldn't write a game that it already holds, so it's given another first.
+    if @saved.value == next {
+      @saved.set(Diary { ..next, moves: next.moves + [:end_year] })
+    }
+
     @saved.set(next)
     return true
   }

@@ -166,3 +166,19 @@ test "a tab that was warned follows the next save that it can read, even to the 
   tab.click("Valley")
   expect tab.count(css("dialog")) == 0
 }
+
+test "playing on replaces an unreadable save even with the very game that the tab had before" {
+  moves = years(each(1, 0))
+  tab = open_after(moves)
+  tab.store(:local, "diary", "dumplings")
+  if moves == [:end_year] {
+    tab.click("End the year")
+  } else {
+    tab.click("New game")
+    tab.type("Valley number", "45")
+    tab.click("Start")
+  }
+
+  expect tab.stored(:local, "diary") == json.encode(Diary { moves })
+  expect tab.stored(:local, "diary.unread") == "dumplings"
+}
