@@ -3,7 +3,7 @@ import json
 import random
 import test_tabs { BrowserTab, css, open_blank_tab, wait }
 import ./rules/diary { Diary }
-import ./visits { is_in_view, open_after, three_branches, unreadable_warning }
+import ./visits { is_in_view, open_after, three_branches, unreadable_warning, unsaved_warning }
 
 with test_tabs
 
@@ -22,19 +22,18 @@ fn other_saves() -> List<Text?> {
 
 fn is_unreadable(saved: Text?) -> Bool { saved is some(text) and diary.read(text) is none }
 
-// All that the page shows, apart from passing messages.
-fn showing(tab: BrowserTab) -> List<Text> {
-  tab.texts(css(".figures dd, .alert, .tag, #town-panel h2, dialog"))
-}
+// The parts of the page that tell one game from another, and those with what's laid over them.
+const game_parts = ".figures dd, .tag, .liking"
+const all_parts = "{game_parts}, .alert, #town-panel h2, dialog"
 
-// What a page shows when it opens on this save.
-fn after_reload(saved: Text?) -> List<Text> {
-  tab = open_blank_tab(browser: "another")
-  tab.store(:local, "diary", saved)
-  tab.visit("/")
-  shown = showing(tab)
-  tab.close()
-  shown
+// Whether these parts of a tab are as they'd be after a reload.
+fn matches_reload(tab: BrowserTab, parts: Str) -> Bool {
+  reloaded = open_blank_tab(browser: "another")
+  reloaded.store(:local, "diary", tab.stored(:local, "diary"))
+  reloaded.visit("/")
+  expected = reloaded.texts(css(parts))
+  reloaded.close()
+  tab.texts(css(parts)) == expected
 }
 
 data Sitting {
@@ -47,7 +46,7 @@ fn Sitting.saved(self) -> Text? { @tab.stored(:local, "diary") }
 
 fn Sitting.hear_of_the_save(edit self) {
   if is_unreadable(@saved()) and @saved() != @known {
-    expect showing(@tab) == after_reload(@saved())
+    expect matches_reload(@tab, all_parts) and not @tab.is_visible(unsaved_warning)
   }
 
   @known = @saved()
@@ -66,6 +65,11 @@ fn Sitting.press(edit self, button: Str) {
   }
 
   @known = @saved()
+  if @saved() != before {
+    expect not @tab.is_visible(unsaved_warning)
+  } else {
+    expect @tab.is_visible(unsaved_warning) or matches_reload(@tab, game_parts)
+  }
 }
 
 fn Sitting.play(edit self, choice: Int) {
@@ -73,6 +77,11 @@ fn Sitting.play(edit self, choice: Int) {
     @press(css("dialog .offer:first-child button:enabled, dialog form .primary"))
     @tab.press("escape")
     return
+  }
+
+  if @tab.count("Dismiss") == 1 {
+    @tab.click("Dismiss")
+    wait(1s)
   }
 
   match choice {
@@ -86,7 +95,7 @@ fn Sitting.play(edit self, choice: Int) {
   }
 }
 
-test "no click replaces an unreadable save before the tab has shown what a reload would" {
+test "no click replaces an unreadable save, or leaves its own game unsaved, without a warning" {
   set_time_limit(5m)
   var dice = random.new(each(1, 2, 3))
   tab = open_after(three_branches)
