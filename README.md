@@ -103,6 +103,9 @@ The rest was decided as follows.
 - **A save that can't be read** gives way to a fresh game, in an open tab as after a reload, even if
   that tab had moves which it couldn't save. Its dialogs close, and it scrolls to a warning. The
   next move that's saved copies the old text to "diary.unread" in the browser's storage.
+- **A save that fails** doesn't stop play. Each move, undo or new game that isn't saved brings a
+  warning into view, which stays until it's dismissed or a save succeeds. If another tab saves a
+  readable game meanwhile, this one keeps its own, and can't save until it's reloaded.
 
 ## What's proved
 

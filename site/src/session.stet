@@ -15,6 +15,7 @@ live saved = storage.slot(
   save_key,
   Diary {},
   from_text: text => diary.read(text),
+  shows_notice: false,
   on.outside_change: drop_errand_if_over(),
 )
 
@@ -40,6 +41,22 @@ pub live is_save_unreadable = @unreadable_text is not none
 
 // How often such a save has taken the place of the game in this tab.
 pub var games_displaced = 0
+
+var saves_tried = 0
+
+// The slot's own notice would come only once, however many more saves failed. A toast with a button
+// is the kind that goes when its task is stopped.
+task warn_of_failed_save {
+  run while @saved.has_failed and not @is_standing_in
+  restart on @saves_tried
+
+  _ = await toasts.show_with_button(
+    "Your changes couldn't be saved on this device.",
+    "OK",
+    kind: :warning,
+    duration: 0s,
+  )
+}
 
 pub var games_started = 0
 pub var selected: Town = home
@@ -96,6 +113,7 @@ fn save(next: Diary) {
     return toasts.show("The game had moved on in another tab, so nothing was done.", kind: :warning)
   }
 
+  @saves_tried += 1
   @is_standing_in = false
   if not @saved.has_failed { @unreadable_text = none }
 }
@@ -125,10 +143,12 @@ fn unreadable_save() -> Text? {
   if diary.read(text) is none { text } else { none }
 }
 
-// Returns true if an unreadable save has come, changed or gone since this tab last looked.
+// Looks for an unreadable save that has come, changed or gone. Returns true if that brings another
+// game. Otherwise the slot has the say, and it keeps moves that it couldn't save.
 fn catch_up_with_unreadable() -> Bool {
   found = unreadable_save()
   if found == @unreadable_text { return false }
+  was_standing_in = @is_standing_in
   @saved.read_again()
   @unreadable_text = found
   @is_standing_in = found is not none
@@ -138,5 +158,5 @@ fn catch_up_with_unreadable() -> Bool {
   }
 
   drop_errand_if_over()
-  true
+  was_standing_in or @is_standing_in
 }
