@@ -1,6 +1,6 @@
-import test_tabs { css, open_tab, wait }
+import test_tabs { BrowserTab, css, open_tab, wait }
 import ../rules/players { Player, play_for_a_crowd }
-import ../visits { ming_strays, moves_until, open_after, three_branches, years }
+import ../visits { ming_strays, moves_until, open_after, recorded_until, three_branches, years }
 
 with test_tabs
 
@@ -15,6 +15,34 @@ test "each dumpling is placed by its drift and sized by its takings" {
   expect tab.attribute(css("#taste-1"), "transform") == "translate(123 71) scale(1.06)"
   expect tab.attribute(css("#taste-2"), "transform") == "translate(-210 121) scale(0.56)"
   expect tab.count(css(`.teaching[d="M123 71L-210 121"]`)) == 1
+}
+
+// The width times the height of a cook's dumpling, in pixels. Chromium leaves out the outline.
+fn size_of(tab: BrowserTab, name: Str) -> F64 {
+  box = tab.bounding_box(css(".steamer [aria-label^='{name}:']"))
+  box.width * box.height
+}
+
+// A browser measures in single precision, so equal sizes may differ by this much of themselves.
+const rounding = 0.0001
+
+fn is_no_larger(size: F64, other: F64) -> Bool { size <= other * (1.0 + rounding) }
+
+test "a meatier dumpling isn't drawn larger than one that earned more" {
+  tab = open_after(recorded_until(31))
+  wait(5s)
+  for (poorer, richer) in [("Jun II", "Lu"), ("Lu", "Feng"), ("Fei II", "Ting")] {
+    expect (poorer, is_no_larger(size_of(tab, poorer), size_of(tab, richer))) == (poorer, true)
+  }
+
+  sizes = tab.bounding_boxes(css(".steamer [data-tip]")).map(box => box.width * box.height)
+  expect sizes.count(size => size >= size_of(tab, "Gang")) == 1
+  expect size_of(tab, "Bo") > 150.0
+  expect tab.texts(css(".total dd")) == ["48,402"]
+
+  shrewd = open_after(Player.shrewd.play(2).1, valley: 2)
+  wait(5s)
+  expect is_no_larger(size_of(shrewd, "Ning"), size_of(shrewd, "Ping"))
 }
 
 test "the table ranks the cooks by their takings" {
