@@ -1,5 +1,5 @@
 import test_tabs { BrowserTab, css, open_tab, wait }
-import ../rules/players { Player, play_for_a_crowd }
+import ../rules/players { Player, play_at_random, play_for_a_crowd }
 import ../visits { ming_strays, moves_until, open_after, recorded_until, three_branches, years }
 
 with test_tabs
@@ -43,6 +43,32 @@ test "a meatier dumpling isn't drawn larger than one that earned more" {
   shrewd = open_after(Player.shrewd.play(2).1, valley: 2)
   wait(5s)
   expect is_no_larger(size_of(shrewd, "Ning"), size_of(shrewd, "Ping"))
+}
+
+test "a dumpling's size goes by its cook's earnings alone, whatever the recipes" {
+  set_time_limit(120s)
+  valley = each(3, 45, 9999)
+  for (game, moves) in [
+    Player.hasty.play(valley),
+    play_at_random(valley),
+    play_for_a_crowd(valley, 40),
+  ] {
+    tab = open_after(moves, valley: valley)
+    wait(5s)
+    earned = earnings(game)
+    best = earned.max() else 0
+    sizes = game.family.cooks.map(cook => size_of(tab, cook.person.name))
+    for id, size in sizes {
+      for other, other_size in sizes {
+        if earned[id] <= earned[other] { expect is_no_larger(size, other_size) }
+
+        // A clear lead shows, which it wouldn't if all were drawn alike.
+        if earned[other] - earned[id] > best / 5 { expect size < 0.9 * other_size }
+      }
+    }
+
+    tab.close()
+  }
 }
 
 test "the table ranks the cooks by their takings" {
