@@ -88,6 +88,9 @@ The rest was decided as follows.
   One that another tab has made impossible shows neither a worth nor a figure for this year.
 - **The tasting** judges a cook's latest recipe and teacher, whichever ones they earned with. It
   treats an apprentice as any other cook, even one who never served.
+- **A dumpling's size on the chart** goes by its cook's earnings alone, so pork doesn't plump it
+  there. One who earned more is never smaller. Near ties are drawn alike, and so are all who earned
+  under a tenth of the best.
 - **The chart's names** never overlap. With more than 24 cooks its spokes are spaced unevenly, and
   with more than 32 the names shrink.
 - **A valley's number** fixes its tastes and applicants. Undo goes back to the start of the year.

@@ -9,9 +9,10 @@ const outline =
 // From -1 for far too little to 1 for far too much.
 fn excess(amount: Amount) -> F64 { (F64(amount - 100) / 50.0).clamp(-1.0, 1.0) }
 
-// It's about 50 units wide, and is centered on the origin of the SVG that it's in.
-pub view Dumpling(recipe: Recipe) {
-  plumpness = 1.0 + 0.22 * excess(recipe.pork)
+// It's about 50 units wide, and is centered on the origin of the SVG that it's in. With
+// `has_even_size`, pork doesn't plump it, so every recipe has the same width and height.
+pub view Dumpling(recipe: Recipe, has_even_size: Bool = false) {
+  plumpness = if has_even_size { 1.0 } else { 1.0 + 0.22 * excess(recipe.pork) }
   blush = 3.0 + 2.6 * excess(recipe.chili)
   pleats = (3.5 + 2.5 * excess(recipe.ginger)).to_int_clamped(1, 6)
 

@@ -95,7 +95,9 @@ pub view TastingChart(game: Game) {
         aria-label={about}
         data-tip={about}
       >
-        <g class="served" style.animation-delay="{60 * id}ms"><Dumpling recipe={cook.recipe()}/></g>
+        <g class="served" style.animation-delay="{60 * id}ms">
+          <Dumpling recipe={cook.recipe()} has_even_size={true}/>
+        </g>
       </g>
     }
     <text class="matriarch" y="39">"Grandmother"</text>
