@@ -1,4 +1,6 @@
-import test_tabs { BrowserTab, css, role, wait }
+import json
+import test_tabs { BrowserTab, css, open_blank_tab, role, wait }
+import ./rules/diary { Diary }
 import ./visits { open_after, recorded_until }
 
 with test_tabs
@@ -43,4 +45,56 @@ test "a tip that Tab scrolled to is still put away by Escape, or by the player's
   if each(true, false) { tab.press("escape") } else { tab.scroll_by(css("main"), 0.0, -20.0) }
   wait(1s)
   expect tab.count(role(:tooltip)) == 0 and tab.count(css(".bar:focus")) == 1
+}
+
+// The recorded game on a touch screen of 390 by 800.
+fn open_on_a_phone(year: Int) -> BrowserTab {
+  tab = open_blank_tab()
+  tab.add_touch_screen()
+  tab.resize(390, 800)
+  tab.store(:local, "diary", json.encode(Diary { moves: recorded_until(year) }))
+  tab.visit("/")
+  wait(5s)
+  tab
+}
+
+// The tips that show after a tap, which have to be wholly inside the phone's window.
+fn tips_after_tap(tab: BrowserTab, target: Str) -> List<Text> {
+  tab.tap(target)
+  wait(1s)
+  tips = tab.texts(role(:tooltip))
+  if tips.size == 1 {
+    box = tab.bounding_box(role(:tooltip))
+    expect box.x >= 0.0 and box.x + box.width <= 390.0
+    expect box.y >= 0.0 and box.y + box.height <= 800.0
+  }
+
+  tips
+}
+
+test "a tap on a year's bar shows its takings until the next tap" {
+  tab = open_on_a_phone(31)
+  expect tips_after_tap(tab, css("li:first-child > .bar")) == ["Year 1: 191 coins"]
+  wait(5s)
+  expect tab.texts(role(:tooltip)) == ["Year 1: 191 coins"]
+  expect tips_after_tap(tab, css("li:last-child > .bar")) == ["Year 30: 2,800 coins"]
+  expect tips_after_tap(tab, css("h2", text: "Takings by flavor")) == []
+}
+
+test "a tap on a cook shows their words, and a swipe that starts on one scrolls the tree" {
+  tab = open_on_a_phone(31)
+  expect tips_after_tap(tab, css(".steamer [aria-label^='Gang:']"))
+    == ["Gang: faithful, 7 astray, 4,471 coins"]
+
+  tab.tap("Family tree")
+  dai = css(".place [aria-label^='Grandmother → Dai.']")
+  expect tips_after_tap(tab, dai) == ["Big thumbs: 12% more ginger. Makes it gingery."]
+
+  before = tab.bounding_box(dai)
+  tab.finger_down(dai, before.width / 2.0, before.height / 3.0)
+  tab.finger_move(dai, -100.0, before.height / 3.0)
+  tab.finger_up()
+  wait(1s)
+  expect tab.bounding_box(dai).x < before.x - 50.0
+  expect tab.count(role(:tooltip)) == 0
 }
