@@ -98,3 +98,48 @@ test "a tap on a cook shows their words, and a swipe that starts on one scrolls 
   expect tab.bounding_box(dai).x < before.x - 50.0
   expect tab.count(role(:tooltip)) == 0
 }
+
+// A tap on a button presses it, and so has no need of the tip.
+test "whatever has a tip and isn't a button shows it at a tap, in every picture" {
+  set_time_limit(5m)
+  tab = open_on_a_phone(10)
+  tab.tap(each("Valley", "Family tree", "Tasting chart"))
+  wait(5s)
+
+  // Tab finds each of them, wherever it is on the page.
+  var targets = List<(Text, Text)>()
+  while targets.size < tab.count(css("[data-tip]:not(button)")) {
+    tab.press("tab")
+    if tab.count(css("[data-tip]:not(button):focus")) == 0 { continue }
+    tip = tab.attribute(css(":focus"), "data-tip") else panic("it has a tip")
+    label = tab.attribute(css(":focus"), "aria-label")
+    targets.push(
+      (
+        css(
+          if label is some(name) {
+            `[aria-label="` + name + `"]`
+          } else {
+            `[data-tip="` + tip + `"]`
+          }
+        ),
+        tip,
+      )
+    )
+  }
+
+  expect targets.size >= 10
+  for (target, tip) in targets + targets.reversed() { expect tips_after_tap(tab, target) == [tip] }
+}
+
+test "a tapped tip goes at a scroll, and a second tap brings it back" {
+  tab = open_on_a_phone(10)
+  bar = css("li:first-child > .bar")
+  expect tips_after_tap(tab, bar) == ["Year 1: 191 coins"]
+  before = tab.bounding_box(bar)
+  tab.finger_down(bar, 3.0, 10.0)
+  tab.finger_move(bar, 3.0, 60.0)
+  tab.finger_up()
+  wait(1s)
+  expect tab.bounding_box(bar).y > before.y and tab.count(role(:tooltip)) == 0
+  expect tips_after_tap(tab, bar) == ["Year 1: 191 coins"]
+}
