@@ -101,7 +101,8 @@ The rest was decided as follows.
 - **Picking a town** brings its heading into full view. The top bar stays on screen, unless the
   window is too short for both.
 - **A bar, or a cook** in the tree or the chart, shows its figures when the Tab key reaches it, even
-  if that scrolls the page.
+  if that scrolls the page. A tap shows them too, as it does the note on the fortune. They stay
+  inside the window until the next touch or scroll, and a swipe that starts on one still scrolls.
 - **Tabs** share one game. A tab that has missed a save catches up in place of making its move.
 - **A save that can't be read** gives way to a fresh game, in an open tab as after a reload, even if
   that tab had moves which it couldn't save. Its dialogs close, and it scrolls to a warning. The
@@ -225,8 +226,8 @@ site/src/session.stet has the state, and site/src/views draws it. A saved game i
 that's replayed.
 
 The page uses Stet's look (always light), dialog, tabs, toasts, tooltips, icons and data_table.
-tips.stet brings back a tooltip that the focus's own scroll has hidden. The page leaves out these
-parts.
+tips.stet shows a tooltip at a tap, and brings back one that the focus's own scroll has hidden. The
+page leaves out these parts.
 
 - tree_view draws an outline that folds, and the family is meant to be seen whole, by generation.
 - zoomable isn't needed for twelve towns. On a phone the map scrolls sideways.
