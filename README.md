@@ -103,6 +103,7 @@ The rest was decided as follows.
 - **A bar, or a cook** in the tree or the chart, shows its figures when the Tab key reaches it, even
   if that scrolls the page. A tap shows them too, as it does the note on the fortune. They stay
   inside the window until the next touch or scroll, and a swipe that starts on one still scrolls.
+- **In high contrast** the yearly bars and their key keep their flavors' colors, as the pictures do.
 - **Tabs** share one game. A tab that has missed a save catches up in place of making its move.
 - **A save that can't be read** gives way to a fresh game, in an open tab as after a reload, even if
   that tab had moves which it couldn't save. Its dialogs close, and it scrolls to a warning. The

@@ -5,6 +5,9 @@ h2 { font-size: 1.05rem; }
 ul, ol, li { margin: 0; padding: 0; list-style: none; }
 .flavors i { display: inline-block; width: 0.7em; height: 0.7em; margin-right: 0.3em; border-radius: 50%; }
 
+/* A flavor's color is all that these show, so high contrast has to leave it alone. */
+i { forced-color-adjust: none; }
+
 ol { display: grid; grid-auto-flow: column; grid-auto-columns: minmax(0, 1fr); gap: 0.4%; }
 ol li { position: relative; color: var(--soft-ink); font-size: 0.7rem; text-align: center; }
 .bar { display: flex; flex-direction: column-reverse; height: 4.5rem; overflow: hidden; border-radius: 3px; border-bottom: 2px solid var(--bamboo); }
