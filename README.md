@@ -15,7 +15,7 @@ It's written in Stet, whose pages are experimental. It has been tried only in Ch
 
     stet run --watch    # serves the page, and needs Node 22.15 or later
     stet prove          # proves the claims
-    stet test           # runs the tests, some of which need Chromium
+    stet test --scripts # runs the tests, some of which need Chromium
     stet release        # writes the site to site/dist
 
 ## The rules
@@ -82,8 +82,9 @@ The rest was decided as follows.
   year 30 it shows the best figure for this year.
 - **The map and the news warn** of each cook who is in their last year with no apprentice, through
   year 29. That includes Grandmother.
-- **In year 30** nothing mentions next year, and no offer shows a yearly figure or its split. A hire
-  then leads with what it brings this year.
+- **In year 30** no offer shows a yearly figure or its split, and a hire leads with what it brings
+  this year. Nothing mentions next year, except that a branch with no travelers still says why it
+  has none.
 - **An offer that waits** on coins or on somebody's time shows its figures as if it were allowed.
   One that another tab has made impossible shows neither a worth nor a figure for this year.
 - **The tasting** judges a cook's latest recipe and teacher, whichever ones they earned with. It
@@ -93,13 +94,15 @@ The rest was decided as follows.
   under a tenth of the best.
 - **The chart's names** never overlap. With more than 24 cooks its spokes are spaced unevenly, and
   with more than 32 the names shrink.
+- **The tree** shrinks to fit, however large the family, so its names can get too small to read.
 - **A valley's number** fixes its tastes and applicants. Undo goes back to the start of the year.
-- **The end of a year** can't be undone, so a double click on its button counts once.
+- **The end of a year** can't be undone, so a double click on its button counts once. Each further
+  click ends another year.
 - **A new game** erases the old one after a warning, and can't be undone.
 - **A save outlasts every change.** Whatever loads today must always replay to the same cooks,
   ledger, purse and fortune. So the prices, the roads and how valleys are dealt are fixed.
 - **Picking a town** brings its heading into full view. The top bar stays on screen, unless the
-  window is too short for both.
+  window is too short for both. Shift+Tab can leave the focus behind it.
 - **A bar, or a cook** in the tree or the chart, shows its figures when the Tab key reaches it, even
   if that scrolls the page. A tap shows them too, as it does the note on the fortune. They stay
   inside the window until the next touch or scroll, and a swipe that starts on one still scrolls.
@@ -111,6 +114,7 @@ The rest was decided as follows.
 - **A save that fails** doesn't stop play. Each move, undo or new game that isn't saved brings a
   warning into view, which stays until it's dismissed or a save succeeds. If another tab saves a
   readable game meanwhile, this one keeps its own, and can't save until it's reloaded.
+- **A browser that's killed** may lose its last minute of play, with no warning.
 
 ## What's proved
 
@@ -212,7 +216,13 @@ valley and some prices as given, as the next section says.
 - **The page:** its storage, its controls and all that's drawn. Page tests read figures and drawings
   back against answers worked out by hand, and three play whole games. Others press each button
   twice, play from a tab that has fallen behind, open damaged saves, pick towns in windows of many
-  sizes, tab through each picture, and measure the chart's names with up to ninety cooks.
+  sizes, tab and tap through each picture, and measure the chart's names with up to ninety cooks.
+- **That no click replaces an unreadable save before its warning, and that a failed save is always
+  warned of.** sittings.tests mixes clicks at random with reloads, full storage and other tabs'
+  saves, whether they're heard of or missed.
+- **That a cook who earned more is never drawn smaller.** Every dumpling on the chart is measured in
+  nine finished games, once they've all been set down.
+- **High contrast,** by test/high_contrast.mjs, which opens the built site with forced colors on.
 
 Random games, and each offer's worth or figure for this year in them, are also compared with a plain
 model of the diners, and of who has each stove. Outside of moves and replays, an index or a sum that
