@@ -2,7 +2,8 @@ import test_tabs { BrowserTab, css, open_blank_tab, open_tab }
 import ./rules/family { Family }
 import ./rules/moves { Move }
 import ./rules/players { Player, play_with_apprentices, play_with_stays }
-import ./visits { open_after, open_offers, three_branches, years }
+import ./page_steps { open_after, open_offers }
+import ./rules/sample_games { three_branches, years }
 
 with test_tabs
 

@@ -1,7 +1,8 @@
 // What a slip of the finger can cost, whichever button it's on.
 import test_tabs { BrowserTab, css }
 import ./rules/diary
-import ./visits { open_after, three_branches }
+import ./page_steps { open_after }
+import ./rules/sample_games { three_branches }
 
 with test_tabs
 

@@ -1,9 +1,7 @@
 import json
 import test_tabs { BrowserTab, css, open_blank_tab, role, wait }
-import ./visits {
-  is_in_view, open_after, open_offers, recorded_until, three_branches, unreadable_warning,
-  unsaved_warning, years,
-}
+import ./page_steps { is_in_view, open_after, open_offers, unreadable_warning, unsaved_warning }
+import ./rules/sample_games { recorded_until, three_branches, years }
 
 with test_tabs
 

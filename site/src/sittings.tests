@@ -3,7 +3,8 @@ import json
 import random
 import test_tabs { BrowserTab, css, open_blank_tab, wait }
 import ./rules/diary { Diary }
-import ./visits { is_in_view, open_after, three_branches, unreadable_warning, unsaved_warning }
+import ./page_steps { is_in_view, open_after, unreadable_warning, unsaved_warning }
+import ./rules/sample_games { three_branches }
 
 with test_tabs
 

@@ -2,10 +2,10 @@
 import test_tabs { BrowserTab, css, open_tab }
 import ./rules/moves { Move }
 import ./rules/towns { Town }
-import ./visits {
-  errands, only_end_the_years, open_after, open_offers, recorded_until, take_apprentice, warnings,
-  years,
+import ./page_steps {
+  errands, only_end_the_years, open_after, open_offers, take_apprentice, warnings,
 }
+import ./rules/sample_games { recorded_until, years }
 
 with test_tabs
 

@@ -1,7 +1,8 @@
 import json
 import test_tabs { BrowserTab, css, open_blank_tab, role, wait }
 import ./rules/diary { Diary }
-import ./visits { open_after, recorded_until }
+import ./page_steps { open_after }
+import ./rules/sample_games { recorded_until }
 
 with test_tabs
 

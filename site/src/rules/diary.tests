@@ -1,5 +1,5 @@
 import ./players { Player }
-import ../visits { recorded_until, years }
+import ./sample_games { recorded_diary, recorded_until, years }
 
 test "a whole game comes back from its saved text" {
   (game, moves) = Player.shrewd.play(3)
@@ -7,12 +7,10 @@ test "a whole game comes back from its saved text" {
   expect diary.replay() == game
 }
 
-const finished_game: [u8] = embed "finished_game.json"
-
 // These figures were recorded, and not worked out. If a change to prices, roads or how valleys are
 // dealt fails here, it also changes or loses the games that people have saved.
 test "a game that was saved by the first version still ends as it did" {
-  game = json.decode<Diary>(finished_game).replay()
+  game = recorded_diary().replay()
   expect (game.year, game.fortune(), game.coins) == (31, 48_402, 34_782)
 }
 

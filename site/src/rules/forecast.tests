@@ -1,4 +1,5 @@
 import ./players { Player, allowed_lessons }
+import ./sample_games { wait_until }
 
 fn income_next_year(take game: Game) -> Int {
   game.play(:end_year)
@@ -8,7 +9,7 @@ fn income_next_year(take game: Game) -> Int {
 // Nobody retires between years 7 and 8, and the roads stay as they are.
 test "every forecast comes true in the year after its move" {
   var game = Player.hasty.play(each(1, 2, 3), year: 4).0
-  for _ in 4..7 { game.play(:end_year) }
+  wait_until(edit game, 7)
   lessons = allowed_lessons(game)
   expect lessons.any(it => it is :visit_home(_)) and lessons.any(it => it is :retrain(_, _))
   for move in lessons {

@@ -1,20 +1,17 @@
 import ./players
 import ./towns { home }
-
-fn Game.wait_until(edit self, year: Int) {
-  while @year < year { @play(:end_year) }
-}
+import ./sample_games { wait_until }
 
 // It's year 8. Grandmother taught cook 1 in Plum Ford, who taught cook 2 in Bell Hill, and she
 // taught cook 3 in Tea Steps too.
 fn small_chain() -> Game {
   var game = Game(1)
   game.play(:hire(:plum_ford, 0, grandmother))
-  game.wait_until(4)
+  wait_until(edit game, 4)
   game.play(:hire(:bell_hill, 0, 1))
-  game.wait_until(6)
+  wait_until(edit game, 6)
   game.play(:hire(:tea_steps, 0, grandmother))
-  game.wait_until(8)
+  wait_until(edit game, 8)
   game
 }
 
@@ -30,7 +27,7 @@ test "opening a branch costs its price, and the year's end pays for every plate"
 
 test "a branch costs more in a larger town, and for a larger chain, even if that's shuttered" {
   var game = small_chain()
-  game.wait_until(each(8, 25))
+  wait_until(edit game, each(8, 25))
   expect game.price(:hire(:reed_mill, 0, grandmother)) == 528
   expect game.price(:hire(:lantern_city, 0, 2)) == 1_056
 }
@@ -42,7 +39,7 @@ test "a cook has time for one lesson a year, as teacher or as pupil" {
   expect game.refusal(:hire(:reed_mill, 0, 1)) == :busy(game.family.name(1))
   game.play(:end_year)
   expect game.busy.is_empty()
-  game.wait_until(4)
+  wait_until(edit game, 4)
   expect game.refusal(:hire(:reed_mill, 0, each(0, 1))) is none
 }
 
@@ -103,7 +100,7 @@ test "travelers remember the old recipe for a year after a lesson" {
 
 test "a branch earns nothing once its cook retires, until they've taught a successor" {
   var game = small_chain()
-  game.wait_until(game.valley.applicants(1, :plum_ford)[0].years)
+  wait_until(edit game, game.valley.applicants(1, :plum_ford)[0].years)
   expect game.working_cook(:plum_ford) == 1
   game.play(:end_year)
   expect game.takings().all(line => line.town != :plum_ford)
@@ -114,7 +111,7 @@ test "a branch earns nothing once its cook retires, until they've taught a succe
 
 test "a cook who has retired retrains nobody, though they can still teach a new cook next door" {
   var game = small_chain()
-  game.wait_until(game.family.cooks[1].person.last_year)
+  wait_until(edit game, game.family.cooks[1].person.last_year)
   expect game.refusal(:retrain(:tea_steps, 1)) is none
   game.play(:end_year)
   expect game.working_cook(:tea_steps) == 3
@@ -128,11 +125,11 @@ test "a cook who has retired retrains nobody, though they can still teach a new 
 
 test "Grandmother cooks and takes visitors for twenty years" {
   var game = small_chain()
-  game.wait_until(19)
+  wait_until(edit game, 19)
   game.play(:hire(:plum_ford, 0, 1))
-  game.wait_until(20)
+  wait_until(edit game, 20)
   expect game.refusal(:visit_home(:plum_ford)) is none
-  game.wait_until(21)
+  wait_until(edit game, 21)
   expect game.refusal(:visit_home(:plum_ford)) == :grandmother_retired
   expect not game.is_conceivable(:visit_home(:plum_ford))
   expect game.refusal(:hire(home, 0, grandmother)) is none
@@ -140,7 +137,7 @@ test "Grandmother cooks and takes visitors for twenty years" {
 
 test "a town can hire as long as one of its teachers is free" {
   var game = small_chain()
-  game.wait_until(9)
+  wait_until(edit game, 9)
   game.play(:visit_home(:bell_hill))
   expect game.can_hire(:reed_mill) and not game.can_hire(:lantern_city)
   game.play(:retrain(:plum_ford, 3))
@@ -149,7 +146,7 @@ test "a town can hire as long as one of its teachers is free" {
 
 test "nothing can be done after thirty years" (move: Move) {
   var game = Game(1)
-  game.wait_until(31)
+  wait_until(edit game, 31)
   expect game.refusal(move) == :game_over
 }
 
@@ -367,7 +364,7 @@ test "a hire has no worth, and nor has a lesson that waiting wouldn't allow" {
   var game = small_chain()
   expect game.worth(:hire(:reed_mill, 0, grandmother)) is none
   expect game.worth(:retrain(:plum_ford, 2)) is none
-  game.wait_until(21)
+  wait_until(edit game, 21)
   expect game.worth(:visit_home(:tea_steps)) is none
 }
 

@@ -1,5 +1,5 @@
 import ./diary { Diary }
-import ../visits { three_branches, years }
+import ./sample_games { three_branches, years }
 
 fn news_in(year: Int) -> Text {
   news(Diary { moves: three_branches + years(year - 4) }.replay())

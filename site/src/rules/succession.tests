@@ -1,5 +1,4 @@
 // Who has a stove, and until when: apprentices, handovers and staying on.
-import ./diary { Diary }
 import ./family { CookId, grandmother }
 import ./forecast { forecast }
 import ./game { Game }
@@ -7,9 +6,7 @@ import ./moves { Move }
 import ./recipe { Recipe }
 import ./tasting { earnings }
 import ./towns { Town, home }
-import ../visits { recorded_until }
-
-fn recorded(year: Int) -> Game { Diary { moves: recorded_until(year) }.replay() }
+import ./sample_games { recorded, wait_until }
 
 fn Game.id_of(self, name: Str) -> CookId {
   @family.cooks.find_where(cook => cook.person.name == name) else panic("{name} isn't a cook")
@@ -20,10 +17,6 @@ fn Game.cook_name(self, town: Town) -> Text? { @working_cook(town).map(id => @fa
 fn Game.apprenticeship(self, town: Town, name: Str, teacher: Str) -> Move {
   applicant = @applicants(town).find_where(it => it.name == name) else panic("{name} didn't apply")
   :take_apprentice(town, applicant, @id_of(teacher))
-}
-
-fn Game.wait_until(edit self, year: Int) {
-  while @year < year { @play(:end_year) }
 }
 
 // It's year 18, and Shu stays in Heron Port through year 29.
@@ -72,13 +65,13 @@ test "until they have the stove, an apprentice teaches nobody and changes no tak
   var game = with_cai(), without = recorded(18)
   (cai, shu) = (game.id_of("Cai II"), game.id_of("Shu"))
   for year in 19..=29 {
-    game.wait_until(year)
+    wait_until(edit game, year)
     expect game.latest_cook(:heron_port) == shu and not game.traveling_teachers().has(cai)
     expect Town.all.all(town => not game.local_teachers(town).has(cai))
   }
 
-  game.wait_until(30)
-  without.wait_until(30)
+  wait_until(edit game, 30)
+  wait_until(edit without, 30)
   expect game.ledger == without.ledger
 }
 
@@ -93,15 +86,15 @@ test "a lesson in a town with an apprentice is the cook's alone" {
 test "an apprentice has the stove the year after the cook's last, free and not busy" {
   var game = recorded(10)
   game.play(game.apprenticeship(home, "Wei", "Grandmother"))
-  game.wait_until(20)
+  wait_until(edit game, 20)
   expect game.cook_name(home) == "Grandmother"
   spent = game.spent
-  game.wait_until(21)
+  wait_until(edit game, 21)
   expect game.cook_name(home) == "Wei" and game.apprentice(home) is none
   expect game.spent == spent and not game.is_busy(game.id_of("Wei")) and game.due() == 129
 
   // Wei's sixteen years began in year 10.
-  game.wait_until(31)
+  wait_until(edit game, 31)
   expect game.ledger.filter(line => line.cook == game.id_of("Wei")).map(line => line.year)
     == [21, 22, 23, 24, 25]
 }
@@ -109,7 +102,7 @@ test "an apprentice has the stove the year after the cook's last, free and not b
 test "an apprentice to a cook who stays to the end never serves" {
   var game = recorded(29)
   game.play(game.apprenticeship(:tea_steps, "Hui II", "Qiu"))
-  game.wait_until(31)
+  wait_until(edit game, 31)
   expect (game.fortune(), game.deductions) == (47_682, 1_830)
   expect game.cook_name(:tea_steps) == "Qiu" and earnings(game)[game.id_of("Hui II")] == 0
 }
@@ -142,8 +135,8 @@ test "a handover puts the apprentice at the stove this year, and changes the for
   expect handed.cook_name(:heron_port) == "Cai II" and handed.due() == 1_678
   expect (handed.coins, handed.fortune()) == (kept.coins - 220, kept.fortune() - 220)
 
-  handed.wait_until(31)
-  kept.wait_until(31)
+  wait_until(edit handed, 31)
+  wait_until(edit kept, 31)
   expect (handed.fortune(), earnings(handed)[handed.id_of("Shu")]) == (28_103, 340)
   expect kept.fortune() == 27_344
   expect kept.ledger.filter(line => line.cook == kept.id_of("Cai II")).map(line => line.year)
@@ -168,7 +161,7 @@ test "a handover gives the dumpling that the apprentice learned, whatever their 
 test "Grandmother never hands over" {
   var game = recorded(10)
   game.play(game.apprenticeship(home, "Wei", "Grandmother"))
-  game.wait_until(each(10..=20))
+  wait_until(edit game, each(10..=20))
   expect game.refusal(:hand_over(home)) == :grandmother_stays
     and game.worth(:hand_over(home)) is none
 }
@@ -224,14 +217,14 @@ test "a cook stays three more years, and only once" {
   var game = recorded(24)
   game.play(ask_gang)
   for year in 24..=27 {
-    game.wait_until(year)
+    wait_until(edit game, year)
     expect game.cook_name(:lantern_city) == "Gang" and game.refusal(ask_gang) == :has_stayed_on
     expect game.is_about_to_shut(:lantern_city) == (year == 27)
   }
 
-  game.wait_until(28)
+  wait_until(edit game, 28)
   expect game.is_shuttered(:lantern_city)
-  game.wait_until(31)
+  wait_until(edit game, 31)
   expect (game.fortune(), game.deductions) == (39_345, 1_820)
   expect earnings(game)[game.id_of("Gang")] == 5_800
 }
@@ -243,7 +236,7 @@ test "no year after the thirtieth is added or paid for" {
   expect game.price(:stay_on(town)) == price
   game.play(:stay_on(town))
   expect game.family.cooks[game.id_of(name)].person.last_year == 30
-  game.wait_until(31)
+  wait_until(edit game, 31)
   expect game.fortune() == fortune and game.cook_name(town) == name
 }
 
@@ -277,7 +270,7 @@ test "each bad request to stay is refused for its own reason" {
 fn with_apprentice(year: Int, town: Town, name: Str, cook: Str) -> Game {
   var game = recorded(year)
   game.play(game.apprenticeship(town, name, cook))
-  game.wait_until(game.family.cooks[game.id_of(cook)].person.last_year)
+  wait_until(edit game, game.family.cooks[game.id_of(cook)].person.last_year)
   game
 }
 
@@ -285,9 +278,9 @@ test "an apprentice waits for a cook who stays on, and gets no more years for it
   // Gang II's own years end with 28.
   var game = with_apprentice(18, :lantern_city, "Gang II", "Gang")
   game.play(ask_gang)
-  game.wait_until(28)
+  wait_until(edit game, 28)
   expect game.cook_name(:lantern_city) == "Gang II" and game.refusal(ask_gang) is none
-  game.wait_until(31)
+  wait_until(edit game, 31)
   expect game.years_served("Gang").last() == 27 and game.years_served("Gang II") == [28]
 }
 
@@ -304,11 +297,11 @@ test "a cook can't stay on for so long that their apprentice would never have th
 test "an apprentice who stays to the end can wait to the end, unless the stove is handed over" {
   var game = with_apprentice(22, :salt_marsh, "An", "Feng")
   game.play(:stay_on(:salt_marsh))
-  game.wait_until(28)
+  wait_until(edit game, 28)
   expect game.price(:hand_over(:salt_marsh)) == 60
   is_handed_over = each(false, true)
   if is_handed_over { game.play(:hand_over(:salt_marsh)) }
-  game.wait_until(31)
+  wait_until(edit game, 31)
   expect game.years_served("An").size == if is_handed_over { 3 } else { 0 }
   expect game.years_served("Feng").last() == if is_handed_over { 27 } else { 30 }
 }

@@ -1,5 +1,6 @@
 import test_tabs { css, open_tab, role, wait }
-import ../visits { open_after, three_branches, years }
+import ../page_steps { open_after }
+import ../rules/sample_games { three_branches, years }
 
 with test_tabs
 

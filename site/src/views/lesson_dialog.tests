@@ -1,5 +1,6 @@
 import test_tabs { BrowserTab, css, open_tab }
-import ../visits { open_after, open_offers, recorded_until, three_branches, years }
+import ../page_steps { open_after, open_offers }
+import ../rules/sample_games { recorded_until, three_branches, years }
 
 with test_tabs
 

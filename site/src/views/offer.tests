@@ -2,7 +2,8 @@ import random
 import test_tabs { BrowserTab, css }
 import ../rules/diary { Diary }
 import ../rules/players { Player, allowed_lessons }
-import ../visits { open_after, open_offers, recorded_until, three_branches, years }
+import ../page_steps { open_after, open_offers }
+import ../rules/sample_games { recorded_until, three_branches, wait_until, years }
 
 with test_tabs
 
@@ -116,7 +117,7 @@ fn this_years(tab: BrowserTab) -> List<Text> {
 
 fn fortune_after(take game: Game, moves: [Move]) -> Int {
   for move in moves { game.play(move) }
-  while not game.is_over() { game.play(:end_year) }
+  wait_until(edit game, 31)
   game.fortune()
 }
 

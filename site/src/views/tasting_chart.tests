@@ -1,6 +1,7 @@
 import test_tabs { BrowserTab, css, open_tab, wait }
 import ../rules/players { Player, play_at_random, play_for_a_crowd }
-import ../visits { ming_strays, moves_until, open_after, recorded_until, three_branches, years }
+import ../page_steps { open_after }
+import ../rules/sample_games { ming_strays, moves_until, recorded_until, three_branches, years }
 
 with test_tabs
 

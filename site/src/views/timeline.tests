@@ -1,5 +1,6 @@
 import test_tabs { css, role, wait }
-import ../visits { ming_strays, open_after, three_branches }
+import ../page_steps { open_after }
+import ../rules/sample_games { ming_strays, three_branches }
 
 test "each year's bar has its takings, split by flavor against the best year" with test_tabs {
   tab = open_after(three_branches)

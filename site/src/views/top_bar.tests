@@ -1,5 +1,6 @@
 import test_tabs { css }
-import ../visits { open_after, three_branches }
+import ../page_steps { open_after }
+import ../rules/sample_games { three_branches }
 
 with test_tabs
 

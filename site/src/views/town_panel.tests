@@ -1,5 +1,6 @@
-import test_tabs { BrowserTab, css, open_tab, wait }
-import ../visits { is_in_view, open_after, recorded_until, three_branches, years }
+import test_tabs { BrowserTab, css, wait }
+import ../page_steps { is_in_view, open_after }
+import ../rules/sample_games { recorded_until, three_branches, years }
 
 with test_tabs
 

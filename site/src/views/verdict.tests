@@ -1,6 +1,7 @@
 import test_tabs { css }
 import ../rules/players { Player }
-import ../visits { ming_strays, open_after, recorded_until, three_branches, years }
+import ../page_steps { open_after }
+import ../rules/sample_games { ming_strays, recorded_until, three_branches, years }
 
 // Min's visit costs 60, and year 4 then brings in 118 at home, 125 from Dai and 107 from Min.
 test "the verdict adds up the fortune, and honors the right cooks" with test_tabs {
