@@ -1,18 +1,18 @@
-import test_tabs { BrowserTab, css, open_blank_tab, open_tab }
+import test_tabs { BrowserTab, css, open_tab }
 import ./rules/family { Family }
 import ./rules/moves { Move }
 import ./rules/players { Player, play_with_apprentices, play_with_stays }
-import ./page_steps { open_after, open_offers }
+import ./page_steps { figures, figures_and_due, open_after, open_offers, open_on }
 import ./rules/sample_games { three_branches, years }
 
 with test_tabs
 
 test "ending the year pays what its button promised, and the game outlasts a reload" {
   tab = open_tab("/")
-  expect tab.texts(css(".figures dd, .due")) == ["1 of 30", "200", "0", "+100"]
+  expect figures_and_due(tab) == ["1 of 30", "200", "0", "+100"]
   tab.click("End the year")
   tab.reload()
-  expect tab.texts(css(".figures dd")) == ["2 of 30", "300", "100"]
+  expect figures(tab) == ["2 of 30", "300", "100"]
 }
 
 test "a save from another valley has the applicants and the ending that it always had" {
@@ -25,34 +25,32 @@ test "a save from another valley has the applicants and the ending that it alway
   expect tab.texts(css(".offer button")) == applicants.map(name => "Hire {name} for 132")
 
   ended = open_after([:hire(:plum_ford, 0, 0)] + years(30), valley: valley)
-  expect ended.texts(css(".figures dd")) == ["30 of 30", purse, fortune]
+  expect figures(ended) == ["30 of 30", purse, fortune]
 }
 
 test "two tabs play the same game" {
   (first, second) = (open_tab("/"), open_tab("/"))
   first.click("End the year")
   second.click("End the year")
-  expect first.texts(css(".figures dd")) == ["3 of 30", "400", "200"]
+  expect figures(first) == ["3 of 30", "400", "200"]
 }
 
 test "a damaged save gives a fresh game" {
-  tab = open_blank_tab()
-  tab.store(:local, "diary", `{"valley": 45, "moves": [`)
-  tab.visit("/")
+  tab = open_on(`{"valley": 45, "moves": [`)
   tab.click("End the year")
-  expect tab.texts(css(".figures dd")) == ["2 of 30", "300", "100"]
+  expect figures(tab) == ["2 of 30", "300", "100"]
 }
 
 test "a save whose moves the rules refuse gives a fresh game" {
   tab = open_after([:end_year, :end_year, :hire(:heron_port, 0, 0)])
   tab.click("End the year")
-  expect tab.texts(css(".figures dd")) == ["2 of 30", "300", "100"]
+  expect figures(tab) == ["2 of 30", "300", "100"]
 }
 
 test "undo refunds this year's moves, and stops at the year's start" {
   tab = open_after(three_branches + [:visit_home(:bell_hill)])
   tab.click("Undo")
-  expect tab.texts(css(".figures dd")) == ["4 of 30", "497", "737"]
+  expect figures(tab) == ["4 of 30", "497", "737"]
   expect tab.is_disabled("Undo")
 }
 
@@ -71,7 +69,7 @@ test "a new game needs a valid valley, and backing out keeps the old game" {
   tab.type("Valley number", each("", "0", "10000", "soup"))
   expect tab.is_disabled("Start")
   tab.click("Keep this game")
-  expect tab.texts(css(".figures dd")) == ["4 of 30", "497", "737"]
+  expect figures(tab) == ["4 of 30", "497", "737"]
 }
 
 test "a new game begins on the map of the chosen valley" {
@@ -80,7 +78,7 @@ test "a new game begins on the map of the chosen valley" {
   tab.click("New game")
   tab.type("Valley number", "7")
   tab.click("Start")
-  expect tab.texts(css(".figures dd")) == ["1 of 30", "200", "0"]
+  expect figures(tab) == ["1 of 30", "200", "0"]
   expect tab.texts(css("#town-plum_ford .liking")) == ["likes it fiery"]
 }
 
@@ -96,7 +94,7 @@ test "a finished game stays in year 30, and shows that year's takings" {
   tab = open_after(years(20) + [:hire(:old_well, 0, 0)] + years(9))
   due = tab.texts(css(".due"))[0].replace("+", "")
   tab.click("End the year")
-  expect tab.texts(css(".figures dd"))[0] == "30 of 30"
+  expect figures(tab)[0] == "30 of 30"
   expect tab.attribute(css("li:nth-child(30) > .bar"), "aria-label") == "Year 30: {due} coins"
 }
 

@@ -1,9 +1,10 @@
 // Raising a successor, as a player does it on the page.
-import test_tabs { BrowserTab, css, open_tab }
+import test_tabs { css, open_tab }
 import ./rules/flavor { Flavor }
 import ./rules/towns { Town }
 import ./page_steps {
-  errands, only_end_the_years, open_after, open_offers, take_apprentice, warnings,
+  errands, figures_and_due, only_end_the_years, open_after, open_offers, retraining_worth,
+  take_apprentice, teachers, warnings,
 }
 import ./rules/sample_games { recorded_until, three_branches, years }
 
@@ -27,9 +28,9 @@ test "an apprentice comes out of the purse and the fortune, and can be undone" {
   tab = open_after(recorded_until(18))
   tab.click("Heron Port")
   before = tab.screen()
-  expect tab.texts(css(".figures dd, .due")) == ["18 of 30", "3,379", "14,403", "+1,794"]
+  expect figures_and_due(tab) == ["18 of 30", "3,379", "14,403", "+1,794"]
   take_apprentice(tab, :heron_port, "Cai II", "Jie")
-  expect tab.texts(css(".figures dd, .due")) == ["18 of 30", "3,279", "14,303", "+1,794"]
+  expect figures_and_due(tab) == ["18 of 30", "3,279", "14,303", "+1,794"]
   expect not errands(tab, :heron_port).has("Take an apprentice · 100")
   tab.click("Undo")
   expect tab.screen() == before and errands(tab, :heron_port).has("Take an apprentice · 100")
@@ -99,14 +100,6 @@ test "apprenticeships are withdrawn when the cook retires in another tab" {
   expect second.count(css(".offer")) == 0
 }
 
-fn teachers(tab: BrowserTab, town: Town, errand: Str) -> List<Text> {
-  open_offers(tab, town, errand)
-  count = tab.count(css(".teachers button"))
-  names = List.filled_by(count, i => tab.name_of(css(".teachers button:nth-child({i + 1})")))
-  tab.press("escape")
-  names.map(name => name.replace("Taught by ", ""))
-}
-
 test "a handover waits for the apprentice's time, and shows its figures as if it were allowed" {
   tab = open_after(recorded_until(18))
   take_apprentice(tab, :heron_port, "Cai II", "Jie")
@@ -122,7 +115,9 @@ test "an apprentice outlasts a reload, and only teaches once they've been handed
   take_apprentice(tab, :heron_port, "Cai II", "Jie")
   tab.click("End the year")
   tab.reload()
-  expect teachers(tab, :salt_marsh, "Open a branch") == ["Song", "Shu"]
+  open_offers(tab, :salt_marsh, "Open a branch")
+  expect teachers(tab) == ["Song", "Shu"]
+  tab.press("escape")
   open_offers(tab, :pine_fort, "Retrain")
   expect tab.has_text(css("dialog"), "Learn from Shu") and not tab.has_text(css("dialog"), "Cai II")
   tab.press("escape")
@@ -133,8 +128,8 @@ test "an apprentice outlasts a reload, and only teaches once they've been handed
   expect tab.texts(css(".offer :is(.gain, .loss), .due")) == ["+1,591", "Worth +759"]
   tab.click("Hand over to Cai II for 220")
   expect tab.texts(css(".due")) == ["+1,678"]
-  expect teachers(tab, :salt_marsh, "Open a branch") == ["Song", "Cai II"]
   open_offers(tab, :salt_marsh, "Open a branch")
+  expect teachers(tab) == ["Song", "Cai II"]
   expect tab.texts(css(".teachers small"))[1] == "busy"
   tab.press("escape")
 
@@ -239,7 +234,7 @@ test "the map and the news warn of each retirement that no apprentice covers" {
   expect tab.texts(css(".news")) == [
     "The cooks in Tea Steps, Three Bridges, Lantern City and Kiln Town retire after this year, with no apprentices.",
   ]
-  expect worth_of_hong(tab) == ["Worth −361"]
+  expect retraining_worth(tab, :bell_hill, "Hong") == ["Worth −361"]
 
   open_offers(tab, :lantern_city, "Take an apprentice")
   tab.click("Taught by Ting")
@@ -249,21 +244,11 @@ test "the map and the news warn of each retirement that no apprentice covers" {
   expect tab.texts(css(".news")) == [
     "The cooks in Tea Steps, Three Bridges and Kiln Town retire after this year, with no apprentices.",
   ]
-  expect worth_of_hong(tab) == ["Worth −489"]
+  expect retraining_worth(tab, :bell_hill, "Hong") == ["Worth −489"]
 
   tab.click("End the year")
   expect tab.texts(css("#town-lantern_city .tag, .due")) == ["+2,305", "Mei +366"]
   expect tab.texts(css(".shuttered .name")) == ["Tea Steps", "Three Bridges", "Kiln Town"]
-}
-
-// What it's worth to have Hong retrain Qing of Bell Hill.
-fn worth_of_hong(tab: BrowserTab) -> List<Text> {
-  open_offers(tab, :bell_hill, "Retrain")
-  at = tab.texts(css(".offer button")).find("Learn from Hong for 200")
-    else panic("Hong should offer")
-  worth = tab.texts(css(".offer:nth-child({at + 1}) strong"))
-  tab.press("escape")
-  worth
 }
 
 test "a retirement is warned of in year 29, and none is in year 30" {

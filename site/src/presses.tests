@@ -1,7 +1,6 @@
 // What a slip of the finger can cost, whichever button it's on.
 import test_tabs { BrowserTab, css }
-import ./rules/diary
-import ./page_steps { open_after }
+import ./page_steps { open_after, saved_diary, saved_text }
 import ./rules/sample_games { three_branches }
 
 with test_tabs
@@ -29,7 +28,7 @@ fn buttons() -> List<Text> {
 
 // The valley and the year, which are all that Undo and playing again can't bring back.
 fn progress(tab: BrowserTab) -> (Int, Int) {
-  saved = diary.read(tab.stored(:local, "diary") else "") else panic("a game is saved")
+  saved = saved_diary(tab)
   (saved.valley, saved.replay().year)
 }
 
@@ -55,12 +54,12 @@ test "the key that opens a dialog changes nothing if it's pressed again" {
   var dialogs = 0
   for label in buttons() {
     tab = open_busy_game()
-    before = tab.stored(:local, "diary")
+    before = saved_text(tab)
     tab.press_in(label, "enter")
     if tab.count(css("dialog")) == 1 {
       dialogs += 1
       tab.press("enter")
-      expect (label, tab.stored(:local, "diary")) == (label, before)
+      expect (label, saved_text(tab)) == (label, before)
     }
 
     tab.close()

@@ -1,13 +1,16 @@
 import json
-import test_tabs { BrowserTab, css, open_blank_tab, role, wait }
-import ./page_steps { is_in_view, open_after, open_offers, unreadable_warning, unsaved_warning }
+import test_tabs { BrowserTab, css, role, wait }
+import ./page_steps {
+  figure_parts, figures, is_in_view, open_after, open_offers, open_on, saved_text, set_aside_text,
+  store_save, unreadable_warning, unsaved_warning,
+}
 import ./rules/sample_games { recorded_until, three_branches, years }
 
 with test_tabs
 
 // Another tab saves these moves, and this one doesn't hear of it, as when it's frozen.
 fn miss(tab: BrowserTab, moves: List<Move>) {
-  tab.store(:local, "diary", json.encode(Diary { moves }), is_heard: false)
+  store_save(tab, json.encode(Diary { moves }), is_heard: false)
 }
 
 test "a tab that has fallen behind doesn't hire from another year's applicants" {
@@ -16,7 +19,7 @@ test "a tab that has fallen behind doesn't hire from another year's applicants" 
   tab.click("Open a branch · 330")
   miss(tab, three_branches + years(1))
   tab.click("Hire Ming for 330")
-  expect tab.texts(css(".figures dd")) == ["5 of 30", "828", "1,068"]
+  expect figures(tab) == ["5 of 30", "828", "1,068"]
   expect tab.is_visible("The game had moved on in another tab, so nothing was done.")
 }
 
@@ -40,11 +43,11 @@ test "a click only changes the game that was showing, and otherwise catches up w
     for label in clicks[..clicks.size - 1] { tab.click(label) }
     miss(tab, newer)
     tab.click(clicks[clicks.size - 1])
-    expect tab.stored(:local, "diary") == json.encode(Diary { moves: newer })
+    expect saved_text(tab) == json.encode(Diary { moves: newer })
 
-    caught_up = tab.texts(css(".figures dd, .tag"))
+    caught_up = tab.texts(css("{figure_parts}, .tag"))
     tab.reload()
-    expect tab.texts(css(".figures dd, .tag")) == caught_up
+    expect tab.texts(css("{figure_parts}, .tag")) == caught_up
     tab.close()
   }
 }
@@ -53,11 +56,11 @@ test "a game goes on while it can't be saved, and is saved whole once it can" {
   tab = open_after(three_branches)
   tab.set_storage_full(true)
   for _ in 0..2 { tab.click("End the year") }
-  expect tab.texts(css(".figures dd"))[0] == "6 of 30"
+  expect figures(tab)[0] == "6 of 30"
   tab.set_storage_full(false)
   tab.click("End the year")
   tab.reload()
-  expect tab.texts(css(".figures dd"))[0] == "7 of 30"
+  expect figures(tab)[0] == "7 of 30"
 }
 
 test "each year that isn't saved brings the warning back into view, until one is" {
@@ -75,18 +78,18 @@ test "each year that isn't saved brings the warning back into view, until one is
     expect not tab.is_visible(unsaved_warning)
   }
 
-  expect tab.texts(css(".figures dd")) == ["14", "4,794", "7,784"]
+  expect figures(tab) == ["14", "4,794", "7,784"]
   tab.set_storage_full(false)
   tab.click("End the year")
   wait(1s)
   expect not tab.is_visible(unsaved_warning)
   tab.reload()
-  expect tab.texts(css(".figures dd")) == ["15", "5,720", "8,710"]
+  expect figures(tab) == ["15", "5,720", "8,710"]
 }
 
 test "a player is told when a long game no longer replays" {
   tab = open_after(three_branches + years(20) + [:hire(:heron_port, 0, 0)])
-  expect tab.texts(css(".figures dd")) == ["1 of 30", "200", "0"]
+  expect figures(tab) == ["1 of 30", "200", "0"]
   expect tab.texts(role(:alert)) == [unreadable_warning]
 }
 
@@ -101,20 +104,18 @@ test "any saved text is either played or warned of, and isn't lost by looking or
     whole.replace("bell_hill", "heron_port"),
     whole.replace("end_year", "hold_a_fair"),
   )
-  tab = open_blank_tab()
-  tab.store(:local, "diary", text)
-  tab.visit("/")
+  tab = open_on(text)
   tab.reload()
-  expect tab.stored(:local, "diary") == text
+  expect saved_text(tab) == text
   if text == whole {
-    expect tab.texts(css(".figures dd"))[0] == "4 of 30" and tab.count(role(:alert)) == 0
+    expect figures(tab)[0] == "4 of 30" and tab.count(role(:alert)) == 0
     return
   }
 
   expect tab.texts(role(:alert)) == [unreadable_warning]
   tab.click("End the year")
   expect tab.count(role(:alert)) == 0
-  expect tab.stored(:local, "diary.unread") == text
+  expect set_aside_text(tab) == text
 }
 
 // A later game, as a newer version of the page might save it.
@@ -125,14 +126,14 @@ fn newer_save() -> Text {
 
 test "an open tab gives way to a save that it can't read, and sets that aside when play goes on" {
   tab = open_after(recorded_until(24))
-  tab.store(:local, "diary", newer_save())
-  expect tab.texts(css(".figures dd")) == ["1 of 30", "200", "0"]
-  expect tab.is_visible(unreadable_warning) and tab.stored(:local, "diary") == newer_save()
+  store_save(tab, newer_save())
+  expect figures(tab) == ["1 of 30", "200", "0"]
+  expect tab.is_visible(unreadable_warning) and saved_text(tab) == newer_save()
 
   tab.click("End the year")
-  expect tab.texts(css(".figures dd")) == ["2 of 30", "300", "100"]
+  expect figures(tab) == ["2 of 30", "300", "100"]
   expect not tab.is_visible(unreadable_warning)
-  expect tab.stored(:local, "diary.unread") == newer_save()
+  expect set_aside_text(tab) == newer_save()
 }
 
 test "a tab that missed a save that it can't read catches up, whichever button is pressed" {
@@ -146,20 +147,20 @@ test "a tab that missed a save that it can't read catches up, whichever button i
   )
   tab = open_after(recorded_until(year))
   for label in clicks[..clicks.size - 1] { tab.click(label) }
-  tab.store(:local, "diary", newer_save(), is_heard: false)
+  store_save(tab, newer_save(), is_heard: false)
   tab.click(clicks[clicks.size - 1])
-  expect tab.stored(:local, "diary") == newer_save()
-  expect tab.texts(css(".figures dd")) == ["1 of 30", "200", "0"]
+  expect saved_text(tab) == newer_save()
+  expect figures(tab) == ["1 of 30", "200", "0"]
   expect tab.is_visible(unreadable_warning)
 }
 
 test "a tab that was warned follows the next save that it can read, even to the end of a game" {
   finished = json.encode(Diary { moves: years(30) })
   tab = open_after(years(30))
-  tab.store(:local, "diary", "dumplings")
+  store_save(tab, "dumplings")
   open_offers(tab, :plum_ford, "Open a branch")
-  tab.store(:local, "diary", finished)
-  expect tab.texts(css(".figures dd")) == ["30 of 30", "2,200", "2,000"]
+  store_save(tab, finished)
+  expect figures(tab) == ["30 of 30", "2,200", "2,000"]
   expect not tab.is_visible(unreadable_warning)
   tab.click("Valley")
   expect tab.count(css("dialog")) == 0
@@ -168,7 +169,7 @@ test "a tab that was warned follows the next save that it can read, even to the 
 test "playing on replaces an unreadable save even with the very game that the tab had before" {
   moves = years(each(1, 0))
   tab = open_after(moves)
-  tab.store(:local, "diary", "dumplings")
+  store_save(tab, "dumplings")
   if moves == [:end_year] {
     tab.click("End the year")
   } else {
@@ -177,6 +178,6 @@ test "playing on replaces an unreadable save even with the very game that the ta
     tab.click("Start")
   }
 
-  expect tab.stored(:local, "diary") == json.encode(Diary { moves })
-  expect tab.stored(:local, "diary.unread") == "dumplings"
+  expect saved_text(tab) == json.encode(Diary { moves })
+  expect set_aside_text(tab) == "dumplings"
 }

@@ -1,9 +1,12 @@
 // Long sittings at one tab, in which anything may happen to the save between two clicks.
 import json
 import random
-import test_tabs { BrowserTab, css, open_blank_tab, wait }
+import test_tabs { BrowserTab, css, wait }
 import ./rules/diary { Diary }
-import ./page_steps { is_in_view, open_after, unreadable_warning, unsaved_warning }
+import ./page_steps {
+  figure_parts, is_in_view, open_after, open_on, saved_text, store_save, unreadable_warning,
+  unsaved_warning,
+}
 import ./rules/sample_games { three_branches }
 
 with test_tabs
@@ -24,14 +27,12 @@ fn other_saves() -> List<Text?> {
 fn is_unreadable(saved: Text?) -> Bool { saved is some(text) and diary.read(text) is none }
 
 // The parts of the page that tell one game from another, and those with what's laid over them.
-const game_parts = ".figures dd, .tag, .liking"
+const game_parts = "{figure_parts}, .tag, .liking"
 const all_parts = "{game_parts}, .alert, #town-panel h2, dialog"
 
 // Whether these parts of a tab are as they'd be after a reload.
 fn matches_reload(tab: BrowserTab, parts: Str) -> Bool {
-  reloaded = open_blank_tab(browser: "another")
-  reloaded.store(:local, "diary", tab.stored(:local, "diary"))
-  reloaded.visit("/")
+  reloaded = open_on(saved_text(tab), browser: "another")
   expected = reloaded.texts(css(parts))
   reloaded.close()
   tab.texts(css(parts)) == expected
@@ -43,7 +44,7 @@ data Sitting {
   known: Text?,
 }
 
-fn Sitting.saved(self) -> Text? { @tab.stored(:local, "diary") }
+fn Sitting.saved(self) -> Text? { saved_text(@tab) }
 
 fn Sitting.hear_of_the_save(edit self) {
   if is_unreadable(@saved()) and @saved() != @known {
@@ -100,16 +101,16 @@ test "no click replaces an unreadable save, or leaves its own game unsaved, with
   set_time_limit(5m)
   var dice = random.new(each(1, 2, 3))
   tab = open_after(three_branches)
-  var sitting = Sitting { tab, known: tab.stored(:local, "diary") }
+  var sitting = Sitting { tab, known: saved_text(tab) }
   saves = other_saves()
   for _ in 0..150 {
     wait(1s)
     match dice.below(16) {
-      0 | 1 => tab.store(:local, "diary", saves[dice.below(saves.size)], is_heard: false)
+      0 | 1 => store_save(tab, saves[dice.below(saves.size)], is_heard: false)
       2 | 3 => {
         text = saves[dice.below(saves.size)]
         if text == sitting.saved() { continue }
-        tab.store(:local, "diary", text)
+        store_save(tab, text)
         sitting.hear_of_the_save()
       }
       4 | 5 => tab.set_storage_full(dice.below(2) == 0)
@@ -132,7 +133,7 @@ test "the warning of an unreadable save comes into view, however the tab learns 
       tab.scroll_by(css("main"), 0.0, 9999.0)
       wait(1s)
       expect tab.bounding_box(css(".board")).y < 0.0
-      tab.store(:local, "diary", text, is_heard: way == "by hearing")
+      store_save(tab, text, is_heard: way == "by hearing")
       if way == "by a click" { tab.click("End the year") }
       if way == "by a reload" { tab.reload() }
       wait(1s)

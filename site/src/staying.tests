@@ -3,7 +3,8 @@ import test_tabs { BrowserTab, css, open_tab }
 import ./rules/moves { Move }
 import ./rules/towns { Town }
 import ./page_steps {
-  errands, only_end_the_years, open_after, open_offers, take_apprentice, warnings,
+  errands, figures, figures_and_due, only_end_the_years, open_after, open_offers, retraining_worth,
+  take_apprentice, warnings,
 }
 import ./rules/sample_games { recorded_until, years }
 
@@ -20,15 +21,6 @@ fn offers_to_stay(tab: BrowserTab, town: Town) -> Bool {
 
 fn towns_offering(tab: BrowserTab) -> List<Town> {
   Town.all.filter(town => offers_to_stay(tab, town))
-}
-
-fn worth_of_jie(tab: BrowserTab) -> List<Text> {
-  open_offers(tab, :lantern_city, "Retrain")
-  at = tab.texts(css(".offer button")).find("Learn from Jie for 200") else panic("Jie should offer")
-  expect not tab.is_disabled("Learn from Jie for 200")
-  worth = tab.texts(css(".offer:nth-child({at + 1}) strong"))
-  tab.press("escape")
-  worth
 }
 
 test "the dialog shows the cook's dumpling, their new years and the price, and no figures" {
@@ -50,9 +42,9 @@ test "a bonus comes out of the purse and the fortune, ends the warning, and can 
   tab = open_after(recorded_until(24))
   tab.click("Lantern City")
   before = tab.screen()
-  expect tab.texts(css(".figures dd, .due")) == ["24 of 30", "14,388", "27,528", "+3,209"]
+  expect figures_and_due(tab) == ["24 of 30", "14,388", "27,528", "+3,209"]
   ask_to_stay(tab, :lantern_city)
-  expect tab.texts(css(".figures dd, .due")) == ["24 of 30", "14,298", "27,438", "+3,209"]
+  expect figures_and_due(tab) == ["24 of 30", "14,298", "27,438", "+3,209"]
   expect tab.texts(css(".cook h3")) == ["Gang through year 27"]
   expect warnings(tab) == ["Tea Steps", "Three Bridges", "Kiln Town"]
   expect tab.texts(css(".news")) == [
@@ -92,9 +84,9 @@ test "a cook who stays on outlasts a reload, and isn't asked again in their new 
 test "a cook who has been asked can still be retrained, for a worth that counts their new years" {
   set_time_limit(120s)
   tab = open_after(recorded_until(24))
-  expect worth_of_jie(tab) == ["Worth −187"]
+  expect retraining_worth(tab, :lantern_city, "Jie") == ["Worth −187"]
   ask_to_stay(tab, :lantern_city)
-  expect worth_of_jie(tab) == ["Worth −156"]
+  expect retraining_worth(tab, :lantern_city, "Jie") == ["Worth −156"]
 }
 
 test "both people at a lesson can be asked to stay" {
@@ -103,7 +95,7 @@ test "both people at a lesson can be asked to stay" {
   tab.click("Learn from Jie for 200")
   ask_to_stay(tab, :lantern_city)
   ask_to_stay(tab, :kiln_town)
-  expect tab.texts(css(".figures dd")) == ["24 of 30", "14,008", "27,148"]
+  expect figures(tab) == ["24 of 30", "14,008", "27,148"]
 }
 
 test "near the end, a cook stays to the end for less" {
@@ -125,7 +117,7 @@ test "near the end, a cook stays to the end for less" {
 
 test "the dialog opens with a short purse, and says how short" {
   tab = open_after(recorded_until(14) + [:retrain(:pine_fort, 5), :hire(:kiln_town, 1, 6)])
-  expect tab.texts(css(".figures dd"))[1] == "234"
+  expect figures(tab)[1] == "234"
   open_offers(tab, :tea_steps, "Retrain")
   tab.click("Learn from Dai for 200")
   tab.click("Ask to stay · 90")
@@ -134,7 +126,7 @@ test "the dialog opens with a short purse, and says how short" {
   tab.click("Not now")
   tab.click("Undo")
   ask_to_stay(tab, :tea_steps)
-  expect tab.texts(css(".figures dd"))[1] == "144"
+  expect figures(tab)[1] == "144"
   expect tab.texts(css(".cook h3")) == ["Long through year 17"]
 }
 

@@ -1,7 +1,7 @@
 import json
 import test_tabs { BrowserTab, css, open_blank_tab, role, wait }
 import ./rules/diary { Diary }
-import ./page_steps { open_after }
+import ./page_steps { open_after, store_save }
 import ./rules/sample_games { recorded_until }
 
 with test_tabs
@@ -53,7 +53,7 @@ fn open_on_a_phone(year: Int) -> BrowserTab {
   tab = open_blank_tab()
   tab.add_touch_screen()
   tab.resize(390, 800)
-  tab.store(:local, "diary", json.encode(Diary { moves: recorded_until(year) }))
+  store_save(tab, json.encode(Diary { moves: recorded_until(year) }))
   tab.visit("/")
   wait(5s)
   tab

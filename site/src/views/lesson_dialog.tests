@@ -1,5 +1,5 @@
-import test_tabs { BrowserTab, css, open_tab }
-import ../page_steps { open_after, open_offers }
+import test_tabs { css, open_tab }
+import ../page_steps { figures, figures_and_due, open_after, open_offers, teachers }
 import ../rules/sample_games { recorded_until, three_branches, years }
 
 with test_tabs
@@ -17,7 +17,7 @@ test "opening a branch compares the applicants, and hires the one that's chosen"
   ]
   tab.double_click("Hire Dai for 132")
   expect tab.count(css("dialog")) == 0
-  expect tab.texts(css(".figures dd, .due")) == ["1 of 30", "68", "0", "+191"]
+  expect figures_and_due(tab) == ["1 of 30", "68", "0", "+191"]
 }
 
 test "leaving the dialog costs nothing" {
@@ -26,7 +26,7 @@ test "leaving the dialog costs nothing" {
   tab.click("Open a branch · 132")
   if each(true, false) { tab.click("Not now") } else { tab.press("escape") }
   expect tab.count(css("dialog")) == 0
-  expect tab.texts(css(".figures dd, .due")) == ["1 of 30", "200", "0", "+100"]
+  expect figures_and_due(tab) == ["1 of 30", "200", "0", "+100"]
 }
 
 test "an offer that can't be taken says why" {
@@ -53,7 +53,7 @@ test "a visit home takes out the teacher's drift, and leaves the cook's own" {
   expect tab.is_visible("Grandmother → Min")
 
   // The fare comes out of a purse of 497, and a fortune of 737.
-  expect tab.texts(css(".figures dd")) == ["4 of 30", "437", "677"]
+  expect figures(tab) == ["4 of 30", "437", "677"]
 }
 
 test "retraining offers no descendant as a teacher" {
@@ -69,7 +69,7 @@ test "a former pupil can retrain their teacher" {
   tab.click("Learn from Min for 200")
   expect tab.texts(css(".bars b")) == ["+23", "−3", "+12", "+1"]
   expect tab.is_visible("Grandmother → Min → Dai")
-  expect tab.texts(css(".figures dd")) == ["5 of 30", "587", "827"]
+  expect figures(tab) == ["5 of 30", "587", "827"]
 }
 
 test "a successor learns from whichever teacher is chosen" {
@@ -142,7 +142,7 @@ test "offers are withdrawn when another tab undoes the hire that they depend on"
   first.click("Undo")
   expect second.count(css(".offer")) == 0
   second.click("Not now")
-  expect second.texts(css(".figures dd")) == ["1 of 30", "200", "0"]
+  expect figures(second) == ["1 of 30", "200", "0"]
 }
 
 test "a dialog that the game's end put away doesn't come back in the next game" {
@@ -156,20 +156,8 @@ test "a dialog that the game's end put away doesn't come back in the next game" 
   expect second.count(css("dialog")) == 0
 }
 
-// Each teacher's name, with the figure on their button.
-fn teachers_figures(tab: BrowserTab) -> Text {
-  List
-    .filled_by(tab.count(css(".teachers button")), i => {
-      button = ".teachers button:nth-child({i + 1})"
-      ([tab.name_of(css(button)).replace("Taught by ", "")] + tab.texts(css("{button} b"))).join(
-        " "
-      )
-    })
-    .join(", ")
-}
-
 test "a teacher's button shows the best figure among their cards, if any has one" {
-  (year, town, errand, figures) = each(
+  (year, town, errand, expected) = each(
     (18, Town.heron_port, "Take", "Shu −71, Gang +34, Jie +95"),
     (25, Town.lantern_city, "Hire", "Gang +585, Qing +598, Ting +506, Lei +513, Shu +543"),
     (30, Town.heron_port, "Hire", "Shu +199, Kai +221, Jun II +101, Shu II +222"),
@@ -177,7 +165,7 @@ test "a teacher's button shows the best figure among their cards, if any has one
   )
   tab = open_after(recorded_until(year))
   open_offers(tab, town, errand)
-  expect teachers_figures(tab) == figures
+  expect teachers(tab, with_figures: true).join(", ") == expected
 }
 
 test "a teacher who is busy has a figure all the same" {
@@ -185,5 +173,5 @@ test "a teacher who is busy has a figure all the same" {
   open_offers(tab, :bell_hill, "Open a branch")
   yearly = tab.texts(css(".forecast strong")).filter_map(text => text.cut(' ').0.to_int())
   expect yearly.size == 3 and tab.texts(css(".teachers small")) == ["busy"]
-  expect teachers_figures(tab) == "Dai +{yearly.max() else 0}"
+  expect teachers(tab, with_figures: true) == ["Dai +{yearly.max() else 0}"]
 }
