@@ -1,7 +1,7 @@
 import test_tabs { BrowserTab, css, open_tab }
 import ./rules/family { Family }
 import ./rules/moves { Move }
-import ./rules/players { Player, play_with_apprentices, play_with_stays }
+import ./rules/players { Player }
 import ./page_steps { figures, figures_and_due, open_after, open_offers, open_on }
 import ./rules/sample_games { three_branches, years }
 
@@ -127,30 +127,28 @@ test "every picture fits a phone" {
 
 test "a whole game that's played by clicking ends as the rules say" {
   set_time_limit(5m)
-  (expected, moves) = Player.shrewd.play(45)
+  _ = click_through_a_game(:shrewd)
+}
+
+test "a whole game with apprentices and handovers ends as the rules say" {
+  set_time_limit(5m)
+  expect click_through_a_game(:random_with_apprentices).any(move => move is :hand_over(_))
+}
+
+test "a whole game with cooks who stay on ends as the rules say" {
+  set_time_limit(5m)
+  expect click_through_a_game(:random_with_stays).any(move => move is :stay_on(_))
+}
+
+// Makes this player's moves on the page, checks the ending, and returns the moves. Each game takes
+// about a minute, so each has a test of its own, and they run side by side.
+fn click_through_a_game(player: Player) -> List<Move> {
+  (expected, moves) = player.play(45)
   tab = open_tab("/")
   for move in moves { make_move(tab, move, expected.family) }
   expect tab.texts(css(".total dd")) == [expected.fortune().with_commas()]
   expect tab.count(css(".place-card")) == expected.family.cooks.size - 1
-}
-
-test "a whole game with apprentices and handovers ends as the rules say too" {
-  set_time_limit(5m)
-  (expected, moves) = play_with_apprentices(45)
-  expect moves.any(move => move is :hand_over(_))
-  tab = open_tab("/")
-  for move in moves { make_move(tab, move, expected.family) }
-  expect tab.texts(css(".total dd")) == [expected.fortune().with_commas()]
-  expect tab.count(css(".place-card")) == expected.family.cooks.size - 1
-}
-
-test "so does a whole game with cooks who stay on" {
-  set_time_limit(5m)
-  (expected, moves) = play_with_stays(45)
-  expect moves.any(move => move is :stay_on(_))
-  tab = open_tab("/")
-  for move in moves { make_move(tab, move, expected.family) }
-  expect tab.texts(css(".total dd")) == [expected.fortune().with_commas()]
+  moves
 }
 
 fn make_move(tab: BrowserTab, move: Move, family: Family) {

@@ -5,7 +5,7 @@ import json
 import ./diary { Diary }
 import ./game { Game }
 import ./moves
-import ./players { Player, play_at_random, play_with_apprentices, play_with_stays }
+import ./players { Player }
 import ./recipe { Hands, Recipe }
 import ./towns { Town }
 import ./valley { Valley }
@@ -75,9 +75,15 @@ test "every valley keeps its applicants, for every year and town" {
 
 test "saved games come back with the same cooks, ledger, purse and fortune" {
   set_time_limit(120s)
+  (group, expected): (List<Player>, u64) = each(
+    ([:random, :hasty], 10_949_492_743_762_751_401),
+    ([:random_with_apprentices], 5_481_334_537_937_946_901),
+    ([:random_with_stays], 12_399_823_527_093_785_771),
+  )
   var print = Fingerprint {}
   for valley in 1..=9999 by 400 {
-    for (game, made) in [play_at_random(valley), Player.hasty.play(valley)] {
+    for player in group {
+      (game, made) = player.play(valley)
       loaded =
         diary.read(json.encode(Diary { valley, moves: made })) else panic("it should be readable")
       expect loaded.replay() == game
@@ -85,40 +91,20 @@ test "saved games come back with the same cooks, ledger, purse and fortune" {
     }
   }
 
-  expect print.value == 10_949_492_743_762_751_401
+  expect print.value == expected
 }
 
-test "saved games with apprentices and handovers come back the same too" {
+test "in those games, some apprentices were handed the stove, and some waited for it" {
   set_time_limit(120s)
-  var print = Fingerprint {}, handovers = 0, promotions = 0
+  var handovers = 0, promotions = 0
   for valley in 1..=9999 by 400 {
-    (game, made) = play_with_apprentices(valley)
-    loaded =
-      diary.read(json.encode(Diary { valley, moves: made })) else panic("it should be readable")
-    expect loaded.replay() == game
-    print.add_game(game)
+    (game, made) = Player.random_with_apprentices.play(valley)
     handovers += made.count(move => move is :hand_over(_))
     promotions += made.count(move => move is :take_apprentice(_, _, _))
       - Town.all.count(town => game.apprentice(town) is not none)
   }
 
-  // Some apprentices were handed the stove, and some waited for it.
   expect 0 < handovers < promotions
-  expect print.value == 5_481_334_537_937_946_901
-}
-
-test "saved games with cooks who stay on come back the same too" {
-  set_time_limit(120s)
-  var print = Fingerprint {}
-  for valley in 1..=9999 by 400 {
-    (game, made) = play_with_stays(valley)
-    loaded =
-      diary.read(json.encode(Diary { valley, moves: made })) else panic("it should be readable")
-    expect loaded.replay() == game
-    print.add_game(game)
-  }
-
-  expect print.value == 12_399_823_527_093_785_771
 }
 
 test "each town keeps its prices and its roads" {

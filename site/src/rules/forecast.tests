@@ -1,4 +1,4 @@
-import ./players { Player, allowed_lessons }
+import ./players { Player, allowed_hires_and_lessons }
 import ./sample_games { wait_until }
 
 fn income_next_year(take game: Game) -> Int {
@@ -10,10 +10,10 @@ fn income_next_year(take game: Game) -> Int {
 test "every forecast comes true in the year after its move" {
   var game = Player.hasty.play(each(1, 2, 3), year: 4).0
   wait_until(edit game, 7)
-  lessons = allowed_lessons(game)
-  expect lessons.any(it => it is :visit_home(_)) and lessons.any(it => it is :retrain(_, _))
-  for move in lessons {
-    promised = forecast(game, move) else panic("every lesson has a forecast")
+  choices = allowed_hires_and_lessons(game)
+  expect choices.any(it => it is :visit_home(_)) and choices.any(it => it is :retrain(_, _))
+  for move in choices {
+    promised = forecast(game, move) else panic("every hire or lesson has a forecast")
     var changed = copy game
     changed.play(move)
     expect changed.menus().values().has(promised.recipe)
@@ -31,10 +31,10 @@ fn settled_income(game: Game) -> (Int, Int) {
 test "a forecast covers the whole chain on today's roads, on both sides of each new era" {
   game = Player.hasty.play(45, year: each(8, 9, 22, 23, 30)).0
   before = settled_income(game)
-  lessons = allowed_lessons(game)
-  expect not lessons.is_empty()
-  for move in lessons {
-    promised = forecast(game, move) else panic("every lesson has a forecast")
+  choices = allowed_hires_and_lessons(game)
+  expect not choices.is_empty()
+  for move in choices {
+    promised = forecast(game, move) else panic("every hire or lesson has a forecast")
     var changed = copy game
     changed.play(move)
     expect settled_income(changed)
@@ -44,7 +44,7 @@ test "a forecast covers the whole chain on today's roads, on both sides of each 
 
 test "care beats haste, and following the forecasts beats mere faithfulness" {
   valley = each(1, 2, 3)
-  fortunes = Player.all.map(player => player.play(valley).0.fortune())
+  fortunes = [Player.idle, :hasty, :purist, :shrewd].map(player => player.play(valley).0.fortune())
   expect fortunes == fortunes.sorted()
 }
 

@@ -1,4 +1,4 @@
-import ./players
+import ./players { Player }
 import ./towns { home }
 import ./sample_games { wait_until }
 
@@ -179,12 +179,7 @@ fn gap(a: [Int], b: [Int]) -> Int { [0, 1, 2, 3].sum(i => (a[i] - b[i]).abs()) }
 test "the ledger of a random game matches a plain model" {
   set_time_limit(120s)
   number = each(1..=12)
-  (game, _) = if each(true, false) {
-    players.play_at_random(number)
-  } else {
-    players.play_with_apprentices(number)
-  }
-
+  (game, _) = each(Player.random, Player.random_with_apprentices).play(number)
   for line in game.ledger {
     expect line.coins == model_takings(game.valley, game.ledger, line)
   }
@@ -194,12 +189,7 @@ test "the ledger of a random game matches a plain model" {
 test "each year of a random game is credited to whoever a plain model has at the stove" {
   set_time_limit(120s)
   number = each(1..=12)
-  (game, made) = if each(true, false) {
-    players.play_with_apprentices(number)
-  } else {
-    players.play_with_stays(number)
-  }
-
+  (game, made) = each(Player.random_with_apprentices, Player.random_with_stays).play(number)
   var cooks = Map.of([home], town => (town, 0)), apprentices = Map<Town, Int>()
   var last_years: List<Int> = [20], year = 1, paid = 0, credits = List<(Int, Town, Int)>()
   for move in made {
@@ -286,13 +276,9 @@ fn lessons_on_offer(game: Game) -> List<(CookId, Move)> {
 fn moments_of_random_games() -> List<Game> {
   var moments = List<Game>()
   for number in 1..=4 {
-    for (_, made) in [
-      players.play_at_random(number),
-      players.play_with_apprentices(number),
-      players.play_with_stays(number),
-    ] {
+    for player in [Player.random, :random_with_apprentices, :random_with_stays] {
       var game = Game(number)
-      for move in made {
+      for move in player.play(number).1 {
         moments.push(game)
         game.play(move)
       }
@@ -374,7 +360,7 @@ test "the random games have cooks who stay on, with an apprentice waiting and wi
   var is_awaited = List<Bool>()
   for number in 1..=4 {
     var game = Game(number)
-    for move in players.play_with_stays(number).1 {
+    for move in Player.random_with_stays.play(number).1 {
       if move is :stay_on(town) { is_awaited.push(game.apprentice(town) is not none) }
       game.play(move)
     }

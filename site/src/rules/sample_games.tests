@@ -34,20 +34,18 @@ const finished_game: [u8] = embed "finished_game.json"
 pub fn recorded_diary() -> Diary { json.decode<Diary>(finished_game) }
 
 // The recorded game's moves, until this year begins.
-pub fn recorded_until(year: Int) -> List<Move> { moves_until(recorded_diary().moves, year) }
-
-// The recorded game, as it stands when this year begins.
-pub fn recorded(year: Int) -> Game { Diary { moves: recorded_until(year) }.replay() }
-
-pub fn moves_until(moves: [Move], year: Int) -> List<Move> {
+pub fn recorded_until(year: Int) -> List<Move> {
   var made = List<Move>()
-  for move in moves {
+  for move in recorded_diary().moves {
     if made.count(it => it == :end_year) == year - 1 { break }
     made.push(move)
   }
 
   made
 }
+
+// The recorded game, as it stands when this year begins.
+pub fn recorded(year: Int) -> Game { Diary { moves: recorded_until(year) }.replay() }
 
 // Only ends the years, until this one begins.
 pub fn wait_until(edit game: Game, year: Int) {

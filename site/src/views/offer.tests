@@ -1,7 +1,7 @@
 import random
 import test_tabs { BrowserTab, css }
 import ../rules/diary { Diary }
-import ../rules/players { Player, allowed_lessons }
+import ../rules/players { Player, allowed_hires_and_lessons }
 import ../page_steps { open_after, open_offers }
 import ../rules/sample_games { recorded_until, three_branches, wait_until, years }
 
@@ -177,7 +177,7 @@ test "whoever is hired, End the year changes by what their card showed" {
   var game = Diary { valley, moves: made }.replay(), rng = random.new(valley), hired = 0
   tab = open_after(made, valley: valley)
   while hired < 3 {
-    hires = allowed_lessons(game).filter(move => move is :hire(_, _, _))
+    hires = allowed_hires_and_lessons(game).filter(move => move is :hire(_, _, _))
     some(:hire(town, applicant, teacher)) = rng.choice(hires) else break
     open_offers(
       tab,
@@ -212,7 +212,7 @@ test "every offer but staying on looks ahead in year 29, and none does in year 3
   // This leaves towns to open, stoves to fill and cooks to retrain, and the lesson keeps two busy.
   made = Player.hasty.play(3, year: 24).1 + years(year - 24)
   game = Diary { valley: 3, moves: made }.replay()
-  lesson = allowed_lessons(game).first_where(move => move is :retrain(_, _))
+  lesson = allowed_hires_and_lessons(game).first_where(move => move is :retrain(_, _))
     else panic("two cooks should be left")
   tab = open_after(made + [lesson], valley: 3)
   var errands = Set<Text>(), seen = Set<(Bool, Bool, Bool)>(), refusals = 0

@@ -1,7 +1,7 @@
 import test_tabs { BrowserTab, css, open_tab, wait }
-import ../rules/players { Player, play_at_random, play_for_a_crowd }
+import ../rules/players { Player }
 import ../page_steps { open_after }
-import ../rules/sample_games { ming_strays, moves_until, recorded_until, three_branches, years }
+import ../rules/sample_games { ming_strays, recorded_until, three_branches, years }
 
 with test_tabs
 
@@ -49,11 +49,8 @@ test "a meatier dumpling isn't drawn larger than one that earned more" {
 test "a dumpling's size goes by its cook's earnings alone, whatever the recipes" {
   set_time_limit(120s)
   valley = each(3, 45, 9999)
-  for (game, moves) in [
-    Player.hasty.play(valley),
-    play_at_random(valley),
-    play_for_a_crowd(valley, 40),
-  ] {
+  for player in [Player.hasty, :random, :crowding(40)] {
+    (game, moves) = player.play(valley)
     tab = open_after(moves, valley: valley)
     wait(5s)
     earned = earnings(game)
@@ -137,7 +134,7 @@ test "no cell of a finished game's table is cut off, at any width" {
 
 test "no cell that marks an apprentice is cut off, at any width" {
   set_time_limit(120s)
-  tab = open_after(moves_until(play_for_a_crowd(45, 40).1, 20))
+  tab = open_after(Player.crowding(40).play(45, year: 20).1)
   tab.click("Tasting chart")
   tab.click("Coins earned")
   for width in [360, 700, 900, 1000, 1280, 1920] {
@@ -151,7 +148,7 @@ test "no cell that marks an apprentice is cut off, at any width" {
 test "no two names on the chart overlap, with forty cooks or with far more" {
   set_time_limit(120s)
   (valley, cooks) = each((45, 24), (45, 32), (45, 40), (7, 40), (45, 90))
-  tab = open_after(play_for_a_crowd(valley, cooks).1, valley: valley)
+  tab = open_after(Player.crowding(cooks).play(valley).1, valley: valley)
   expect tab.count(css(".place-card")) == cooks - 1
 
   // The cards are the steamer's first groups.
