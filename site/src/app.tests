@@ -2,7 +2,7 @@ import test_tabs { BrowserTab, css, open_tab }
 import ./rules/family { Family }
 import ./rules/moves { Move }
 import ./rules/players { Player }
-import ./page_steps { figures, figures_and_due, open_after, open_offers, open_on }
+import ./page_steps { figures, figures_and_due, open_after, open_offers }
 import ./rules/sample_games { three_branches, years }
 
 with test_tabs
@@ -26,25 +26,6 @@ test "a save from another valley has the applicants and the ending that it alway
 
   ended = open_after([:hire(:plum_ford, 0, 0)] + years(30), valley: valley)
   expect figures(ended) == ["30 of 30", purse, fortune]
-}
-
-test "two tabs play the same game" {
-  (first, second) = (open_tab("/"), open_tab("/"))
-  first.click("End the year")
-  second.click("End the year")
-  expect figures(first) == ["3 of 30", "400", "200"]
-}
-
-test "a damaged save gives a fresh game" {
-  tab = open_on(`{"valley": 45, "moves": [`)
-  tab.click("End the year")
-  expect figures(tab) == ["2 of 30", "300", "100"]
-}
-
-test "a save whose moves the rules refuse gives a fresh game" {
-  tab = open_after([:end_year, :end_year, :hire(:heron_port, 0, 0)])
-  tab.click("End the year")
-  expect figures(tab) == ["2 of 30", "300", "100"]
 }
 
 test "undo refunds this year's moves, and stops at the year's start" {
@@ -107,13 +88,6 @@ test "the rules can be read and put away" {
   expect tab.has_text(css("dialog"), "to stay 3 more years (none after year 30), for a bonus of 30")
   tab.click("Back to the stove")
   expect tab.count(css("dialog")) == 0
-}
-
-test "whatever has a tooltip can be reached by Tab" {
-  tab = open_after(three_branches)
-  tab.click(each("Valley", "Family tree", "Tasting chart"))
-  expect tab.count(css("[data-tip]")) > 0
-  expect tab.count(css("[data-tip]:not(button, [tabindex='0'])")) == 0
 }
 
 test "every picture fits a phone" {

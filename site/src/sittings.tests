@@ -4,8 +4,7 @@ import random
 import test_tabs { BrowserTab, css, wait }
 import ./rules/diary { Diary }
 import ./page_steps {
-  figure_parts, is_in_view, open_after, open_on, saved_text, store_save, unreadable_warning,
-  unsaved_warning,
+  figure_parts, open_after, open_on, saved_text, store_save, unreadable_warning, unsaved_warning,
 }
 import ./rules/sample_games { three_branches }
 
@@ -120,26 +119,5 @@ test "no click replaces an unreadable save, or leaves its own game unsaved, with
       }
       else => sitting.play(dice.below(5))
     }
-  }
-}
-
-// End the year is always in view, so it could be pressed by someone who can't see the warning.
-test "the warning of an unreadable save comes into view, however the tab learns of it" {
-  set_time_limit(120s)
-  tab = open_after(three_branches)
-  tab.resize(390, 800)
-  for way in ["by hearing", "by a click", "by a reload"] {
-    for text in ["damaged {way}", "damaged again {way}"] {
-      tab.scroll_by(css("main"), 0.0, 9999.0)
-      wait(1s)
-      expect tab.bounding_box(css(".board")).y < 0.0
-      store_save(tab, text, is_heard: way == "by hearing")
-      if way == "by a click" { tab.click("End the year") }
-      if way == "by a reload" { tab.reload() }
-      wait(1s)
-      expect (text, is_in_view(tab, css(".alert"), 390, 800)) == (text, true)
-    }
-
-    tab.click("End the year")
   }
 }

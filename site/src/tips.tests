@@ -1,10 +1,54 @@
+// Every tooltip on the page, by the keyboard and then by touch.
 import json
 import test_tabs { BrowserTab, css, open_blank_tab, role, wait }
 import ./rules/diary { Diary }
 import ./page_steps { open_after, store_save }
-import ./rules/sample_games { recorded_until }
+import ./rules/sample_games { recorded_until, three_branches, years }
 
 with test_tabs
+
+test "whatever has a tooltip can be reached by Tab" {
+  tab = open_after(three_branches)
+  tab.click(each("Valley", "Family tree", "Tasting chart"))
+  expect tab.count(css("[data-tip]")) > 0
+  expect tab.count(css("[data-tip]:not(button, [tabindex='0'])")) == 0
+}
+
+test "a year's takings can be read from the keyboard" {
+  tab = open_after(three_branches)
+  tab.click("Tea Steps")
+  tab.focus("Open a branch · 330")
+  for (keys, tip) in [
+    ("tab", "Year 1: 191 coins"), ("tab", "Year 2: 229 coins"), ("shift+tab", "Year 1: 191 coins"),
+  ] {
+    tab.press(keys)
+    wait(1s)
+    expect tab.texts(role(:tooltip)) == [tip]
+  }
+}
+
+test "a Tab that scrolls down to the first bar shows its takings" {
+  tab = open_after(three_branches)
+  tab.resize(1366, 600)
+  tab.click("Tea Steps")
+  tab.focus("Open a branch · 330")
+  wait(1s)
+  expect tab.bounding_box(css("li:first-child > .bar")).y > 600.0
+  tab.press("tab")
+  wait(1s)
+  expect tab.bounding_box(css(".bar:focus")).y < 600.0
+  expect tab.texts(role(:tooltip)) == ["Year 1: 191 coins"]
+}
+
+test "a retired cook's hands can be read from the keyboard" {
+  tab = open_after(three_branches + years(11))
+  tab.click("Family tree")
+
+  // Tab goes to the picture, and then to the cooks in the order that they were hired.
+  for _ in 0..4 { tab.press("tab") }
+  wait(1s)
+  expect tab.texts(role(:tooltip)) == ["Broad palms: 23% more flour. Makes it doughy and gingery."]
+}
 
 // Presses a key this many times, and returns each tip that had the focus but didn't show.
 fn missed_tips(tab: BrowserTab, keys: Str, stops: Int) -> List<Text> {

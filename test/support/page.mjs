@@ -100,7 +100,7 @@ export async function openPage({ year }, steps) {
       await new Promise(resolve => setTimeout(resolve, 50))
     }
 
-    await steps({ send, run, forceColors })
+    await steps({ run, forceColors })
   } finally {
     if (chromium.kill()) await once(chromium, "exit")
     server.close()

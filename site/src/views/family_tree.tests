@@ -1,4 +1,4 @@
-import test_tabs { css, open_tab, role, wait }
+import test_tabs { css, open_tab }
 import ../page_steps { open_after }
 import ../rules/sample_games { three_branches, years }
 
@@ -35,14 +35,4 @@ test "a cook stays retired when a successor takes their stove" {
   tab = open_after(three_branches + years(11) + [:hire(:bell_hill, 0, 2)])
   tab.click("Family tree")
   expect tab.texts(css(".post")) == ["Old Well", "Plum Ford", "retired", "Bell Hill"]
-}
-
-test "a retired cook's hands can be read from the keyboard" {
-  tab = open_after(three_branches + years(11))
-  tab.click("Family tree")
-
-  // Tab goes to the picture, and then to the cooks in the order that they were hired.
-  for _ in 0..4 { tab.press("tab") }
-  wait(1s)
-  expect tab.texts(role(:tooltip)) == ["Broad palms: 23% more flour. Makes it doughy and gingery."]
 }

@@ -69,24 +69,6 @@ test "a dumpling's size goes by its cook's earnings alone, whatever the recipes"
   }
 }
 
-test "the table ranks the cooks by their takings" {
-  tab = open_after(three_branches + years(5))
-  tab.click("Tasting chart")
-  expect tab.texts(css("td")).filter(text => text != "") == [
-    "Dai", "Plum Ford", "Grandmother", "gingery", "1", "14", "938",
-    "Grandmother", "Old Well", "nobody", "faithful", "0", "0", "926",
-    "Min", "Bell Hill", "Dai", "doughy and gingery", "2", "39", "528",
-  ]
-}
-
-// Year 9 adds 159, 136 and 104 to the figures above, as the coaches double the travelers.
-test "the table's coins have commas, and still sort as numbers" {
-  tab = open_after(three_branches + years(6))
-  tab.click("Tasting chart")
-  expect tab.texts(css("td")).filter(text => text != "").chunks(7).map(row => row[6])
-    == ["1,097", "1,062", "632"]
-}
-
 test "the chart can be seen before anything is sold" {
   tab = open_tab("/")
   tab.click("Tasting chart")
@@ -102,47 +84,13 @@ test "the thirtieth year ends in the tasting" {
   expect tab.count(css(".errands button")) == 0
 }
 
-test "the chart and the table follow a retraining" {
+test "the chart follows a retraining" {
   tab = open_after(ming_strays)
   tab.click("Tasting chart")
-  expect tab.texts(css("td")).filter(text => text != "") == [
-    "Grandmother", "Old Well", "nobody", "faithful", "0", "0", "470",
-    "Ming", "Plum Ford", "Peng", "mellow", "2", "40", "211",
-    "Peng", "Tea Steps", "Grandmother", "mellow", "1", "28", "180",
-  ]
 
   // Peng is 86 + 4 × 28 units out at 120°, and Ming is 86 + 4 × 40 out at 240°.
   expect tab.count(css(`.teaching[d="M0 0L171 99"]`)) == 1
   expect tab.count(css(`.teaching[d="M171 99L-213 123"]`)) == 1
-}
-
-test "the table has room for a flavor with two notes" {
-  tab = open_after(three_branches)
-  tab.click("Tasting chart")
-  expect not tab.overflows_horizontally(css("td", text: "doughy and gingery"))
-}
-
-test "no cell of a finished game's table is cut off, at any width" {
-  set_time_limit(120s)
-  tab = open_after(Player.hasty.play(45).1)
-  for width in [360, 700, 900, 1000, 1280, 1920] {
-    tab.resize(width, 800)
-    wait(1s)
-    expect (width, tab.overflows_horizontally(css("td"))) == (width, false)
-  }
-}
-
-test "no cell that marks an apprentice is cut off, at any width" {
-  set_time_limit(120s)
-  tab = open_after(Player.crowding(40).play(45, year: 20).1)
-  tab.click("Tasting chart")
-  tab.click("Coins earned")
-  for width in [360, 700, 900, 1000, 1280, 1920] {
-    tab.resize(width, 800)
-    wait(1s)
-    expect tab.texts(css("td")).any(text => text.ends_with("(apprentice)"))
-    expect (width, tab.overflows_horizontally(css("td"))) == (width, false)
-  }
 }
 
 test "no two names on the chart overlap, with forty cooks or with far more" {

@@ -1,4 +1,4 @@
-import test_tabs { css, role, wait }
+import test_tabs { css }
 import ../page_steps { open_after }
 import ../rules/sample_games { ming_strays, three_branches }
 
@@ -17,30 +17,4 @@ test "a past year's bar keeps the flavors that were served then" with test_tabs 
   tab = open_after(ming_strays + [:end_year])
   mellow = [1, 2, 3, 5].map(year => tab.count(css("li:nth-child({year}) .bar .mellow")))
   expect mellow == [0, 0, 1, 1]
-}
-
-test "a year's takings can be read from the keyboard" with test_tabs {
-  tab = open_after(three_branches)
-  tab.click("Tea Steps")
-  tab.focus("Open a branch · 330")
-  for (keys, tip) in [
-    ("tab", "Year 1: 191 coins"), ("tab", "Year 2: 229 coins"), ("shift+tab", "Year 1: 191 coins"),
-  ] {
-    tab.press(keys)
-    wait(1s)
-    expect tab.texts(role(:tooltip)) == [tip]
-  }
-}
-
-test "a Tab that scrolls down to the first bar shows its takings" with test_tabs {
-  tab = open_after(three_branches)
-  tab.resize(1366, 600)
-  tab.click("Tea Steps")
-  tab.focus("Open a branch · 330")
-  wait(1s)
-  expect tab.bounding_box(css("li:first-child > .bar")).y > 600.0
-  tab.press("tab")
-  wait(1s)
-  expect tab.bounding_box(css(".bar:focus")).y < 600.0
-  expect tab.texts(role(:tooltip)) == ["Year 1: 191 coins"]
 }
