@@ -2,10 +2,42 @@ import test_tabs { BrowserTab, css, open_tab }
 import ./rules/family { Family }
 import ./rules/moves { Move }
 import ./rules/players { Player }
-import ./page_steps { figures, figures_and_due, open_after, open_offers }
+import ./page_steps { figures, figures_and_due, only_end_the_years, open_after, open_offers }
 import ./rules/sample_games { three_branches, years }
 
 with test_tabs
+
+test "a first year goes as README.md shows it" {
+  tab = open_tab("/")
+  expect tab.texts(css(".news"))[0].starts_with("Grandmother never wrote anything down.")
+  expect figures(tab) == ["1 of 30", "200", "0"]
+  tab.click("Plum Ford")
+  expect tab.texts(css(".vacancy"))
+    == ["There's an empty shop here, and a cook one road away who could teach the recipe."]
+  tab.click("Open a branch · 132")
+  tab.click("Hire Dai for 132")
+  expect tab.has_text(css("#town-panel"), "They come a year after eating at a neighboring branch.")
+  tab.click("End the year")
+  expect figures_and_due(tab) == ["2 of 30", "259", "191", "+229"]
+}
+
+test "a game with no branches has its own news, verdict and empty stove" {
+  tab = open_tab("/")
+  tab.click("End the year")
+  expect tab.texts(css(".news"))
+    == ["“One shop was enough for me,” says Grandmother, “but you had such plans.”"]
+  tab.click("Tasting chart")
+  expect tab.texts(css(".verdict hgroup p, .remark")) == ["So far in valley 45"]
+
+  ended = only_end_the_years(tab)
+  expect ended.texts(css(".news"))
+    == ["Thirty years have passed, and every cook has come home for a tasting."]
+  expect ended.texts(css(".verdict hgroup > *, .remark q"))
+    == ["After thirty years in valley 45", "A corner shop", "It kept the rain off."]
+  ended.click("Valley")
+  expect ended.texts(css("#town-name, .vacancy"))
+    == ["Old Well", "Nobody was cooking here at the end."]
+}
 
 test "ending the year pays what its button promised, and the game outlasts a reload" {
   tab = open_tab("/")

@@ -3,7 +3,7 @@ import json
 import test_tabs { BrowserTab, css, open_blank_tab }
 import ./rules/diary { Diary }
 import ./rules/moves { Move }
-import ./rules/sample_games { years }
+import ./rules/sample_games { recorded_until, years }
 import ./rules/towns { Town }
 import ./rules/valley { ValleyNumber }
 
@@ -34,6 +34,15 @@ pub fn open_on(text: Str?, browser: Str = "tab") -> BrowserTab {
 
 pub fn open_after(moves: List<Move>, valley: ValleyNumber = 45) -> BrowserTab {
   open_on(json.encode(Diary { valley, moves }))
+}
+
+// The recorded game in year 11, which a full storage has left at year 10. There's room again now.
+pub fn open_with_an_unsaved_year() -> BrowserTab {
+  tab = open_after(recorded_until(10))
+  tab.set_storage_full(true)
+  tab.click("End the year")
+  tab.set_storage_full(false)
+  tab
 }
 
 // The page as it would be if the years were only ended from here on. The first tab is closed.

@@ -2,7 +2,8 @@
 import json
 import test_tabs { BrowserTab, css, open_tab, wait }
 import ./page_steps {
-  figure_parts, figures, is_in_view, open_after, saved_text, store_save, unsaved_warning,
+  figure_parts, figures, is_in_view, open_after, open_with_an_unsaved_year, saved_text, store_save,
+  unsaved_warning,
 }
 import ./rules/sample_games { recorded_until, three_branches, years }
 
@@ -92,4 +93,16 @@ test "each year that isn't saved brings the warning back into view, until one is
   expect not tab.is_visible(unsaved_warning)
   tab.reload()
   expect figures(tab) == ["15", "5,720", "8,710"]
+}
+
+test "a tab with unsaved moves keeps its own game when another tab saves one" {
+  later = json.encode(Diary { moves: recorded_until(14) })
+  tab = open_with_an_unsaved_year()
+  store_save(tab, later)
+  expect figures(tab) == ["11 of 30", "2,016", "5,006"]
+  tab.click("End the year")
+  expect figures(tab) == ["12 of 30", "2,942", "5,932"]
+  expect tab.is_visible(unsaved_warning) and saved_text(tab) == later
+  tab.reload()
+  expect figures(tab) == ["14 of 30", "2,216", "8,638"]
 }

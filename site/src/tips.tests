@@ -2,7 +2,7 @@
 import json
 import test_tabs { BrowserTab, css, open_blank_tab, role, wait }
 import ./rules/diary { Diary }
-import ./page_steps { open_after, store_save }
+import ./page_steps { open_after, store_save, take_apprentice }
 import ./rules/sample_games { recorded_until, three_branches, years }
 
 with test_tabs
@@ -48,6 +48,14 @@ test "a retired cook's hands can be read from the keyboard" {
   for _ in 0..4 { tab.press("tab") }
   wait(1s)
   expect tab.texts(role(:tooltip)) == ["Broad palms: 23% more flour. Makes it doughy and gingery."]
+}
+
+test "an apprentice's tip in the tree says where they wait" {
+  tab = open_after(recorded_until(18))
+  take_apprentice(tab, :heron_port, "Cai II", "Jie")
+  tab.click("Family tree")
+  expect tab.attribute(css(".place .apprentice"), "data-tip")
+    == "Short fingers: 11% less pork. Makes it faithful. Apprentice in Heron Port."
 }
 
 // Presses a key this many times, and returns each tip that had the focus but didn't show.

@@ -1,11 +1,11 @@
 // Saved text that's damaged, or that a newer version of the page wrote. sittings.tests mixes it at
 // random with all else that can happen to a save.
 import json
-import test_tabs { css, role, wait }
+import test_tabs { BrowserTab, css, role, wait }
 import ./rules/diary { Diary }
 import ./page_steps {
-  figures, is_in_view, open_after, open_offers, open_on, saved_text, set_aside_text, store_save,
-  unreadable_warning,
+  figures, is_in_view, open_after, open_offers, open_on, open_with_an_unsaved_year, saved_text,
+  set_aside_text, store_save, unreadable_warning, unsaved_warning,
 }
 import ./rules/sample_games { recorded_until, three_branches, years }
 
@@ -106,6 +106,37 @@ test "playing on replaces an unreadable save even with the very game that the ta
 
   expect saved_text(tab) == json.encode(Diary { moves })
   expect set_aside_text(tab) == "dumplings"
+}
+
+// Whether the page warns that the save couldn't be read, and that its changes couldn't be saved.
+fn both_warnings(tab: BrowserTab) -> (Bool, Bool) {
+  wait(1s)
+  (tab.is_visible(unreadable_warning), tab.is_visible(unsaved_warning))
+}
+
+test "an unreadable save is left whole while storage is full, and set aside once there's room" {
+  tab = open_on("dumplings")
+  tab.set_storage_full(true)
+  tab.click("End the year")
+  expect figures(tab) == ["2 of 30", "300", "100"] and both_warnings(tab) == (true, true)
+  expect saved_text(tab) == "dumplings"
+
+  tab.set_storage_full(false)
+  tab.click("End the year")
+  expect figures(tab) == ["3 of 30", "400", "200"] and both_warnings(tab) == (false, false)
+  tab.reload()
+  expect figures(tab) == ["3 of 30", "400", "200"] and both_warnings(tab) == (false, false)
+  expect set_aside_text(tab) == "dumplings"
+}
+
+test "a tab gives up its unsaved moves when it meets an unreadable save" {
+  tab = open_with_an_unsaved_year()
+  store_save(tab, "dumplings")
+  expect figures(tab) == ["1 of 30", "200", "0"] and both_warnings(tab) == (true, false)
+  tab.click("End the year")
+  expect figures(tab) == ["2 of 30", "300", "100"] and both_warnings(tab) == (false, false)
+  tab.reload()
+  expect figures(tab) == ["2 of 30", "300", "100"] and both_warnings(tab) == (false, false)
 }
 
 // End the year is always in view, so it could be pressed by someone who can't see the warning.

@@ -1,5 +1,7 @@
 import test_tabs { css, open_tab }
-import ../page_steps { figures, figures_and_due, open_after, open_offers, teachers }
+import ../page_steps {
+  figures, figures_and_due, open_after, open_offers, take_apprentice, teachers,
+}
 import ../rules/sample_games { recorded_until, three_branches, years }
 
 with test_tabs
@@ -39,6 +41,66 @@ test "an offer that can't be taken says why" {
   tab.click("End the year")
   tab.click("Open a branch · 308")
   expect tab.texts(css(".refusal"))[0] == "You need 49 more coins."
+}
+
+test "a purse that's one coin short can't hire" {
+  tab = open_tab("/")
+  open_offers(tab, :plum_ford, "Open a branch")
+  tab.click("Hire Ming for 132")
+  for _ in 0..2 { tab.click("End the year") }
+  open_offers(tab, :reed_mill, "Open a branch")
+  tab.click("Taught by Grandmother")
+  tab.click("Hire Na for 264")
+  tab.click("End the year")
+  expect figures(tab) == ["4 of 30", "329", "525"]
+  open_offers(tab, :tea_steps, "Open a branch")
+  expect tab.texts(css(".offer button:disabled")).count(label => label.ends_with(" for 330")) == 3
+  expect tab.texts(css(".refusal")) == List.filled(3, "You need 1 more coin.")
+}
+
+test "each dialog has its heading, and explains either a worth or its teachers' figures" {
+  set_time_limit(120s)
+  (errand, heading) = each(
+    ("Visit home", "A visit home"),
+    ("Retrain", "Who will retrain the cook in Heron Port?"),
+    ("Take an apprentice", "Who will be the apprentice in Heron Port?"),
+    ("Hand over", "Handing over the stove"),
+  )
+  tab = open_after(recorded_until(18))
+  if errand == "Hand over" { take_apprentice(tab, :heron_port, "Cai II", "Jie") }
+  open_offers(tab, :heron_port, errand)
+  expect tab.texts(css("dialog h2")) == [heading]
+  has_teachers = errand == "Take an apprentice"
+  expect tab.has_text(css("dialog"), "A teacher's figure is the best on their cards.")
+    == has_teachers
+  expect tab.has_text(
+    css("dialog"),
+    "Shu stays through year 29. Worth is the change in your final fortune, after the price.",
+  ) != has_teachers
+}
+
+test "a hire's dialog says that others will apply, and what the town likes" {
+  tab = open_after(recorded_until(18))
+  open_offers(tab, :salt_marsh, "Open a branch")
+  expect tab.has_text(
+    css("dialog"),
+    "Three others will apply next year. Salt Marsh likes it mild (◆).",
+  )
+}
+
+test "the dialog for staying on has no teachers, and no note on figures" {
+  tab = open_after(recorded_until(24))
+  open_offers(tab, :lantern_city, "Ask to stay")
+  expect tab.texts(css("dialog h2")) == ["Asking the cook to stay"]
+  expect tab.count(css(".teachers, .terms")) == 0
+  expect tab.texts(css("dialog footer .note")) == ["Each cook agrees only once."]
+}
+
+test "in the last year, a dialog's foot doesn't speak of yearly figures" {
+  tab = open_after(recorded_until(30))
+  open_offers(tab, :heron_port, "Hire a successor")
+  expect tab.texts(css("dialog footer .note"))
+    == ["Figures are for the whole chain. A teacher's figure is the best on their cards."]
 }
 
 test "a visit home takes out the teacher's drift, and leaves the cook's own" {
