@@ -1,4 +1,5 @@
 import widgets/toasts
+import ./selection
 import ./session
 import ./tips { Tips }
 import ./views/verdict { Verdict }
@@ -45,7 +46,7 @@ view Main(game: Game) {
       <Verdict game={game}/>
       <CookTable game={game}/>
     } else {
-      <TownPanel game={game} town={session.selected}/>
+      <TownPanel game={game} town={selection.town}/>
     }
     <Timeline game={game}/>
   </main>

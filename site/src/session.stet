@@ -1,34 +1,42 @@
 // The game that's being played, which is saved in the browser after every move.
-import storage
 import widgets/toasts
 import ./rules/diary { Diary }
 import ./rules/game { Game }
 import ./rules/moves { Move }
 import ./rules/valley { ValleyNumber }
-import ./rules/towns { Town, home }
+import ./save_slot { save_slot, unreadable_text }
+import ./selection
 
-pub type Errand = hire | visit_home | retrain | take_apprentice | hand_over | stay_on
+// What this tab knows of the save. Only `catch_up` and `save` change it:
+//
+//   catch_up finds unreadable text that's new    any state  -> unreadable
+//   catch_up finds that such text has gone       any state  -> readable
+//   save succeeds                                any state  -> readable
+//   save fails                                   unreadable -> played_over, and the others stay
+type SaveState =
+  // Storage has a game, or nothing yet. The tab shows that, with any moves that it failed to save.
+  | readable
+  // Storage has this text, which can't be read. A fresh game stands in for it.
+  | unreadable(text: Text)
+  // The fresh game has been played but couldn't be saved, so the text is still there.
+  | played_over(text: Text)
 
-const save_key = "diary"
+fn state_for(unreadable: Text?) -> SaveState {
+  if unreadable is some(text) { :unreadable(text) } else { :readable }
+}
 
-live saved = storage.slot(
-  save_key,
-  Diary {},
-  from_text: text => diary.read(text),
-  shows_notice: false,
-  on.outside_change: drop_errand_if_over(),
-)
+fn SaveState.unreadable_text(self) -> Text? {
+  match self {
+    :readable => none
+    :unreadable(text) | :played_over(text) => text
+  }
+}
 
-// The slot says nothing when another tab saves text that it can't read.
-live other_tabs = storage.watch(save_key, on.outside_change: _ = catch_up_with_unreadable())
+live slot = save_slot(on.new_diary: close_errand_if_over(), on.new_text: _ = catch_up())
 
-// The saved text that can't be read, as this tab last found it.
-var unreadable_text: Text? = unreadable_save()
+var state = state_for(unreadable_text())
 
-// The slot keeps its old game when it finds such text, so a fresh one stands in until it's played.
-var is_standing_in = @unreadable_text is not none
-
-live current_diary: Diary = if @is_standing_in { Diary {} } else { copy @saved.value }
+live current_diary: Diary = if @state is :unreadable(_) { Diary {} } else { copy @slot.held }
 
 pub live current: Game = @current_diary.replay() catch _ {
   panic("a diary is checked as it's read")
@@ -36,18 +44,18 @@ pub live current: Game = @current_diary.replay() catch _ {
 
 pub live can_undo = @current_diary.can_undo()
 
-// Whether the game is a fresh one that stands in for a save which couldn't be read.
-pub live is_save_unreadable = @unreadable_text is not none
+// The page warns of unreadable text for as long as it's in storage.
+pub live is_save_unreadable = @state != :readable
 
-// How often such a save has taken the place of the game in this tab.
-pub var games_displaced = 0
+// These three counts mean nothing in themselves. Each only changes to restart something.
+pub var games_started = 0    // The main view, which goes back to the map.
+pub var games_displaced = 0  // The top bar's dialogs, and the warning of an unreadable save.
+var saves_tried = 0          // The warning of a failed save.
 
-var saves_tried = 0
-
-// The slot's own notice would come only once, however many more saves failed. A toast with a button
-// is the kind that goes when its task is stopped.
+// Moves that were given up for a fresh game aren't warned of. A toast with a button is the kind
+// that goes when its task is stopped.
 task warn_of_failed_save {
-  run while @saved.has_failed and not @is_standing_in
+  run while @slot.has_failed and @state is not :unreadable(_)
   restart on @saves_tried
 
   _ = await toasts.show_with_button(
@@ -57,29 +65,6 @@ task warn_of_failed_save {
     duration: 0s,
   )
 }
-
-pub var games_started = 0
-pub var selected: Town = home
-
-// The errand whose dialog is open, for the selected town.
-pub var errand: Errand? = none
-
-// The tasting takes the dialog's place, so an errand that was left open would come back later.
-tested claim @errand is none or not @current.is_over()
-
-fn drop_errand_if_over() {
-  if @current.is_over() { @errand = none }
-}
-
-pub fn select(town: Town) {
-  @selected = town
-
-  // On a phone, the panel is below the map. If it doesn't all fit, its heading matters most.
-  Window.scroll_into_view("town-panel")
-  Window.scroll_into_view("town-name")
-}
-
-pub fn set_errand(next: Errand?) { @errand = next }
 
 pub fn play(move: Move) {
   var next = copy @current_diary
@@ -101,62 +86,53 @@ pub fn start_over(valley: ValleyNumber) {
   begin_at_home()
 }
 
-fn begin_at_home() {
-  @selected = home
-  @errand = none
-  @games_started += 1
-}
-
 // Replaces the game that's showing, and no other. A tab that was frozen may have missed a save.
 fn save(next: Diary) {
-  if catch_up_with_unreadable() or not replace_current(next) {
-    return toasts.show("The game had moved on in another tab, so nothing was done.", kind: :warning)
+  if catch_up() { return say_game_moved_on() }
+  if @state is :unreadable(_) {
+    @slot.overwrite(next)
+  } else if not @slot.replace(next) {
+    return say_game_moved_on()
   }
 
   @saves_tried += 1
-  @is_standing_in = false
-  if not @saved.has_failed { @unreadable_text = none }
+  @state = if @slot.has_failed and @state.unreadable_text() is some(text) {
+    :played_over(text)
+  } else {
+    :readable
+  }
 }
 
-// Returns false if another game has been saved since.
-fn replace_current(next: Diary) -> Bool {
-  if @is_standing_in {
-    // The slot wouldn't write a game that it already holds, so it's given another first.
-    if @saved.value == next {
-      @saved.set(Diary { ..next, moves: next.moves + [:end_year] })
-    }
+fn say_game_moved_on() {
+  toasts.show("The game had moved on in another tab, so nothing was done.", kind: :warning)
+}
 
-    @saved.set(next)
-    return true
+// Looks for unreadable text that has come, changed or gone. Returns true if a fresh game has begun
+// or ceased to stand in. The slot follows readable saves by itself, unless it has unsaved moves.
+fn catch_up() -> Bool {
+  found = unreadable_text()
+  if found == @state.unreadable_text() { return false }
+  was_standing_in = @state is :unreadable(_)
+  @slot.read_again()
+  @state = state_for(found)
+  if found is none {
+    close_errand_if_over()
+    return was_standing_in
   }
 
-  shown = copy @current_diary
-  @saved.change(newest => {
-    if newest != shown { return false }
-    newest = copy next
-    true
-  })
+  @games_displaced += 1
+  begin_at_home()
+  true
 }
 
-fn unreadable_save() -> Text? {
-  text = try Storage.get(:local, save_key)
-  if diary.read(text) is none { text } else { none }
+fn begin_at_home() {
+  selection.reset()
+  @games_started += 1
 }
 
-// Looks for an unreadable save that has come, changed or gone. Returns true if that brings another
-// game. Otherwise the slot has the say, and it keeps moves that it couldn't save.
-fn catch_up_with_unreadable() -> Bool {
-  found = unreadable_save()
-  if found == @unreadable_text { return false }
-  was_standing_in = @is_standing_in
-  @saved.read_again()
-  @unreadable_text = found
-  @is_standing_in = found is not none
-  if @is_standing_in {
-    @games_displaced += 1
-    begin_at_home()
-  }
+// The tasting takes the dialog's place, so an errand that was left open would come back later.
+tested claim selection.errand is none or not @current.is_over()
 
-  drop_errand_if_over()
-  was_standing_in or @is_standing_in
+fn close_errand_if_over() {
+  if @current.is_over() { selection.close_errand() }
 }

@@ -1,7 +1,7 @@
 import ../rules/game { Game }
 import ../rules/moves { Move }
 import ../rules/towns { Town }
-import ../session { Errand }
+import ../selection { Errand }
 import ./lesson_dialog { LessonDialog }
 
 // The buttons for what can be done in a town. Looking is free, so they work with an empty purse.
@@ -9,13 +9,13 @@ pub view Errands(game: Game, town: Town) {
   <div class="errands">
     for errand in Errand.all {
       move = example_move(game, town, errand) else continue
-      <button class.primary={errand == :hire} on.click={session.set_errand(errand)}>
+      <button class.primary={errand == :hire} on.click={selection.open_errand(errand)}>
         "{label(errand, game.is_shuttered(town))} · {game.price(move).with_commas()}"
       </button>
     }
   </div>
-  if session.errand is some(errand) {
-    <LessonDialog game={game} town={town} errand={errand} on.close={session.set_errand(none)}/>
+  if selection.errand is some(errand) {
+    <LessonDialog game={game} town={town} errand={errand} on.close={selection.close_errand()}/>
   }
 }
 

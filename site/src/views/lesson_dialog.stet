@@ -7,7 +7,8 @@ import ../rules/game { Game }
 import ../rules/moves { Move }
 import ../rules/towns { Town }
 import ../rules/valley { applicants_per_town }
-import ../session { Errand }
+import ../selection { Errand }
+import ../session
 import ./dumpling { DumplingIcon }
 import ./offer { Offer, StayOffer }
 import ./words { signed, tenure }

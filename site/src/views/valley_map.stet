@@ -5,7 +5,7 @@ import ../rules/market { Menus }
 import ../rules/moves { opening_price }
 import ../rules/recipe { distance }
 import ../rules/towns { Town, roads }
-import ../session
+import ../selection
 import ./dumpling { Dumpling }
 import ./scenery { Scenery }
 
@@ -86,10 +86,10 @@ view TownMarker(game: Game, town: Town) {
     tabindex="0"
     aria-label={town.label}
     aria-describedby="about-{town.name}"
-    aria-pressed={session.selected == town}
-    on.click={session.select(town)}
-    on.keydown.enter={session.select(town)}
-    on.keydown.space.prevent={session.select(town)}
+    aria-pressed={selection.town == town}
+    on.click={selection.pick(town)}
+    on.keydown.enter={selection.pick(town)}
+    on.keydown.space.prevent={selection.pick(town)}
   >
     <circle class="halo" r="44"/>
     <Houses count={town.households / 3 + 1} liked={liked}/>
@@ -110,7 +110,7 @@ view TownMarker(game: Game, town: Town) {
         <g
           class="tag"
           role="presentation"
-          on.click={if game.can_hire(town) { session.set_errand(:hire) }}
+          on.click={if game.can_hire(town) { selection.open_errand(:hire) }}
         >
           <rect x={-width / 2} y="-53" width={width} height="21" rx="10"/>
           <text y="-38">{words}</text>
