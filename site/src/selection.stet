@@ -1,7 +1,6 @@
 // The town that the player has picked, and the dialog that's open for it. Neither is saved.
+import ./rules/errand { Errand }
 import ./rules/towns { Town, home }
-
-pub type Errand = hire | visit_home | retrain | take_apprentice | hand_over | stay_on
 
 pub var town: Town = home
 pub var errand: Errand? = none

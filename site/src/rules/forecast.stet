@@ -75,10 +75,10 @@ fn lesson_behind(game: Game, move: Move) -> (Cook, Recipe)? {
   (teacher, teacher.recipe())
 }
 
-// The best worth comes first. Ties go by the yearly figure, and then by the teacher's town.
-pub fn ranked_retrainings(game: Game, town: Town) -> List<Move> {
+// The best worth comes first. Ties go by the yearly figure, and otherwise keep their order.
+pub fn best_first(game: Game, retrainings: [Move]) -> List<Move> {
   // A worth plays out the game, so each is only found once.
-  ranks = game.retrainings(town).map(move => {
+  ranks = retrainings.map(move => {
     worth = game.worth(move) else panic("a retraining that's on offer has a worth")
     yearly = forecast(game, move) else panic("a retraining that's on offer has a forecast")
     (move, (-worth, -yearly.gain()))

@@ -47,11 +47,3 @@ test "care beats haste, and following the forecasts beats mere faithfulness" {
   fortunes = [Player.idle, :hasty, :purist, :shrewd].map(player => player.play(valley).0.fortune())
   expect fortunes == fortunes.sorted()
 }
-
-test "retrainings of equal worth go by their yearly figures, and then by town" {
-  game = Player.hasty.play(45, year: 23).0
-  tied = ranked_retrainings(game, :salt_marsh).filter(move => game.worth(move) == -200)
-  offers = tied.filter_map(move => forecast(game, move))
-  expect offers.map(it => "{it.teacher.person.name} {it.gain()}")
-    == ["Hao II 0", "Fei -16", "Hong -16"]
-}

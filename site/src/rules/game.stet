@@ -136,8 +136,15 @@ pub fn Game.stove_free_from(self, town: Town) -> Int {
 }
 
 // How many years a town's cook would add by staying on.
-pub fn Game.years_added(self, town: Town) -> Int {
+fn Game.years_added(self, town: Town) -> Int {
   min(most_years_added, last_year + 1 - @stove_free_from(town))
+}
+
+// The new last year of a town's cook, if they're asked now and stay on.
+pub fn Game.last_year_if_kept(self, town: Town) -> Int {
+  claim if @agrees_to_stay(town) { result == @stays_through() }
+
+  @year + @years_added(town)
 }
 
 pub fn Game.is_shuttered(self, town: Town) -> Bool {
@@ -333,7 +340,7 @@ fn Game.staying_refusal(self, town: Town) -> Refusal? {
 
   // An apprentice must still stay longer than the cook, or to the end.
   apprentice = try @apprentice(town)
-  turn = min(@year + @years_added(town) + 1, last_year)
+  turn = min(@last_year_if_kept(town) + 1, last_year)
   if @family.cooks[apprentice].person.last_year < turn { :outstays_apprentice } else { none }
 }
 
@@ -538,7 +545,7 @@ fn Game.stay_on(edit self, town: Town) {
   }
 
   cook = @working_cook(town) else panic("staying on with no cook is refused")
-  @family.stay_on(cook, @apprentice(town), @year + @years_added(town))
+  @family.stay_on(cook, @apprentice(town), @last_year_if_kept(town))
 }
 
 // What each open branch will take if the year ends now.

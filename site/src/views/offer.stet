@@ -9,8 +9,17 @@ import ./hand { Hand, quirk }
 import ./recipe_bars { RecipeBars }
 import ./words { signed, tenure }
 
-// One lesson that's on offer: a teacher's dumpling, a pupil's hands, and what would come of them.
+// The card for one move. It's withdrawn if a move in another tab leaves it nothing to show.
 pub view Offer(game: Game, town: Town, move: Move, on.accept) {
+  if move is :stay_on(_) {
+    <StayCard game={game} town={town} on.accept={on.accept()}/>
+  } else {
+    <RecipeCard game={game} town={town} move={move} on.accept={on.accept()}/>
+  }
+}
+
+// A move that brings a new dumpling: the teacher's, a pupil's hands, and what would come of them.
+view RecipeCard(game: Game, town: Town, move: Move, on.accept) {
   outcome = forecast(game, move) else return
   (pupil, teacher) = (outcome.pupil, outcome.teacher.person)
   label = match move {
@@ -47,10 +56,12 @@ pub view Offer(game: Game, town: Town, move: Move, on.accept) {
 }
 
 // Keeping a town's cook. Nothing is taught, so it has today's dumpling and no figures.
-pub view StayOffer(game: Game, town: Town, on.accept) {
+view StayCard(game: Game, town: Town, on.accept) {
+  if not game.would_stay_on(town) { return }
+
   id = game.working_cook(town) else return
   cook = game.family.cooks.get(id) else return
-  kept = Person { ..cook.person, last_year: cook.person.last_year + game.years_added(town) }
+  kept = Person { ..cook.person, last_year: game.last_year_if_kept(town) }
 
   <article class="sheet offer">
     <h3>{kept.name} <small>" would stay {tenure(kept)}"</small></h3>

@@ -1,5 +1,5 @@
-.lesson { width: min(54rem, 100vw - 1rem); max-width: none; background: var(--paper); color: var(--ink); }
-.lesson.single { width: min(26rem, 100vw - 1rem); }
+.errand { width: min(54rem, 100vw - 1rem); max-width: none; background: var(--paper); color: var(--ink); }
+.errand.single { width: min(26rem, 100vw - 1rem); }
 h2 { font-size: 1.5rem; outline: none; }
 h2 + .note { margin: 0.2rem 0 0.8rem; }
 .terms { margin-bottom: 0.6rem; }
