@@ -96,7 +96,7 @@ pub fn Family.descends_from(self, id: CookId, elder: CookId) -> Bool {
   @descends_from(teacher, elder)
 }
 
-pub fn Family.hire(edit self, person: Person, teacher: CookId) {
+pub fn Family.add_cook(edit self, person: Person, teacher: CookId) {
   require teacher < @cooks.size
   claim @cooks == old @cooks + [old @taught(person, teacher)]
 

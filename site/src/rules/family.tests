@@ -5,10 +5,10 @@ fn person(hands: Hands) -> Person {
 // Grandmother taught 1 and 4, 1 taught 2, and 2 taught 3.
 fn sample() -> Family {
   var family = Family()
-  family.hire(person(Hands { chili: 120 }), grandmother)
-  family.hire(person(Hands { chili: 110 }), 1)
-  family.hire(person(Hands { flour: 80 }), 2)
-  family.hire(person(Hands { pork: 90 }), grandmother)
+  family.add_cook(person(Hands { chili: 120 }), grandmother)
+  family.add_cook(person(Hands { chili: 110 }), 1)
+  family.add_cook(person(Hands { flour: 80 }), 2)
+  family.add_cook(person(Hands { pork: 90 }), grandmother)
   family
 }
 
@@ -40,7 +40,7 @@ test "namesakes are numbered" {
 test "no two cooks get the same name, even when the numerals run out" {
   var family = Family()
   for _ in 0..8 {
-    family.hire(Person { ..person(Hands {}), name: family.unused_name("Mei") }, grandmother)
+    family.add_cook(Person { ..person(Hands {}), name: family.unused_name("Mei") }, grandmother)
   }
 
   expect family.cooks[1..].map(cook => cook.person.name)

@@ -27,7 +27,8 @@ pub type Game {
   // The part of `spent` that comes out of the fortune, which is all but branches and successors.
   pub readonly deductions: Int = 0,
   pub readonly ledger: List<Takings> = [],
-  // Those who have given or taken a lesson this year.
+  // Those whose time is taken this year. A hire, an apprenticeship, a visit home, a retraining and
+  // a handover each take two people's.
   busy: List<CookId> = [],
 }
   claim 1 <= @year <= last_year + 1
@@ -78,19 +79,23 @@ pub fn Game.new(number: ValleyNumber) -> Game {
 
 pub fn Game.total_takings(self) -> Int { @ledger.sum(line => line.coins) }
 
-// The score. Lessons come out of it, so they're costly even when the purse is full.
+// The score. Visits, retraining, apprentices, pensions and bonuses come out of it, so they're
+// costly even when the purse is full.
 pub fn Game.fortune(self) -> Int { @total_takings() - @deductions }
 
 pub fn Game.is_over(self) -> Bool { @year > last_year }
 
+// The year whose cooks and diners are on show. A game that's over stays as it ended.
+pub fn Game.shown_year(self) -> Int { min(@year, last_year) }
+
 pub fn Game.has_next_year(self) -> Bool { @year < last_year }
 
-// Whether a cook is still waiting for their stove. A game that's over stays as it ended.
+// Whether a cook is still waiting for their stove.
 pub fn Game.is_apprentice(self, id: CookId) -> Bool {
   require id < @family.cooks.size
   claim result == not @has_begun(id)
 
-  min(@year, last_year) < @family.cooks[id].person.first_year
+  @shown_year() < @family.cooks[id].person.first_year
 }
 
 pub fn Game.apprentice(self, town: Town) -> CookId? {
@@ -113,7 +118,7 @@ pub fn Game.latest_cook(self, town: Town) -> CookId? {
     if @is_latest_in(id, town) { result == id }
   }
 
-  now = min(@year, last_year)
+  now = @shown_year()
   @family.cooks.find_last_where(cook => cook.person.town == town and cook.person.first_year <= now)
 }
 
@@ -125,7 +130,7 @@ pub fn Game.working_cook(self, town: Town) -> CookId? {
   }
 
   id = try @latest_cook(town)
-  if min(@year, last_year) <= @family.cooks[id].person.last_year { id } else { none }
+  if @shown_year() <= @family.cooks[id].person.last_year { id } else { none }
 }
 
 // The first year in which today's cook won't be at a town's stove. It's this year if there's no
@@ -179,7 +184,7 @@ pub fn Game.remembered(self) -> Menus {
     any line in @ledger { @is_last_years(line) and line.town == town }
   }
 
-  year_before = min(@year, last_year) - 1
+  year_before = @shown_year() - 1
   Map.of(@ledger.filter(line => line.year == year_before), line => (line.town, line.served))
 }
 
@@ -473,7 +478,7 @@ fn Game.carry_out(edit self, move: Move) {
 
   match move {
     :hire(town, applicant, teacher) | :take_apprentice(town, applicant, teacher) =>
-      @hire(town, applicant, teacher)
+      @add_cook(town, applicant, teacher)
     :visit_home(town) => @give_lesson(town, grandmother)
     :retrain(town, teacher) => @give_lesson(town, teacher)
     :hand_over(town) => @hand_over(town)
@@ -482,13 +487,14 @@ fn Game.carry_out(edit self, move: Move) {
   }
 }
 
-fn Game.hire(edit self, town: Town, applicant: ApplicantNumber, teacher: CookId) {
+// A hire has the stove at once, and an apprentice waits, as the applicant's first year says.
+fn Game.add_cook(edit self, town: Town, applicant: ApplicantNumber, teacher: CookId) {
   proved require not @is_over()
   proved require @hiring_refusal(town, teacher) is none
     or @apprentice_refusal(town, applicant, teacher) is none
 
   pupil = @family.cooks.size
-  @family.hire(@applicants(town)[applicant], teacher)
+  @family.add_cook(@applicants(town)[applicant], teacher)
   @busy += [teacher, pupil]
 }
 

@@ -12,7 +12,7 @@ fn family_of(teachers: [u8]) -> Family {
       last_year: 9,
     }
 
-    grown.hire(person, Int(teacher) % grown.cooks.size)
+    grown.add_cook(person, Int(teacher) % grown.cooks.size)
   }
 
   grown

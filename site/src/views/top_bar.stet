@@ -26,7 +26,7 @@ pub view TopBar(game: Game) {
     </div>
     <dl class="figures">
       <div>
-        <dt>"Year"</dt><dd>"{min(game.year, last_year)}" <small>" of {last_year}"</small></dd>
+        <dt>"Year"</dt><dd>"{game.shown_year()}" <small>" of {last_year}"</small></dd>
       </div>
       <div><dt>"Purse"</dt><dd>{game.coins.with_commas()}</dd></div>
       <div
