@@ -1,5 +1,5 @@
-// The rules as README.md gives them, for the claims in game.stet. Nothing here runs. It's written
-// apart from the code that it checks, so that one slip can't change both.
+// The rules as README.md gives them, for the claims in game.stet and its parts. Nothing here runs.
+// It's written apart from the code that it checks, so that one slip can't change both.
 part of game
 
 // Whether there's such a cook, and they've had the stove. A game that's over stays as it ended.

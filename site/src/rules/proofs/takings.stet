@@ -1,4 +1,4 @@
-// Lemmas for game.stet.
+// Lemmas for takings.stet.
 part of game
 
 // The code adds up travelers road by road, and the rulebook does so by the lines of the ledger.
