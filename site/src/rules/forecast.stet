@@ -6,6 +6,8 @@ import ./moves { Move }
 import ./recipe { Recipe }
 import ./towns { Town }
 
+part claims/forecast
+
 // The changes are in coins a year for the whole chain, once travelers have tried the new recipe.
 pub data Forecast {
   teacher: Cook,
@@ -85,32 +87,6 @@ pub fn best_first(game: Game, retrainings: [Move]) -> List<Move> {
   })
 
   ranks.sorted_by(((_, rank)) => rank).map(((move, _)) => move)
-}
-
-// Nothing calls this. It claims that whoever pays for an offer gets the dumpling that it showed.
-pub fn offer_is_honored(take game: Game, move: Move) -> Bool {
-  claim result
-
-  offer = forecast(game, move)
-  spec before = game
-  game.play(move) catch _ { return true }
-
-  // These say who makes that dumpling, which spares the prover a long search.
-  prove match move {
-    :hire(town, _, _) => game.working_cook(town) == before.family.cooks.size
-    :take_apprentice(town, _, _) => game.apprentice(town) == before.family.cooks.size
-    :visit_home(town) | :retrain(town, _) => game.working_cook(town) == before.working_cook(town)
-    :hand_over(town) => game.working_cook(town) == before.apprentice(town)
-    :stay_on(_) | :end_year => true
-  }
-
-  match move {
-    :hire(town, _, _) | :visit_home(town) | :retrain(town, _) | :hand_over(town) =>
-      offer is some(shown) and game.menus().get(town) == shown.recipe
-    :take_apprentice(town, _, _) => offer is some(shown)
-      and game.apprentice(town).map(id => game.family.cooks[id].recipe()) == shown.recipe
-    :stay_on(_) | :end_year => offer is none
-  }
 }
 
 // What locals and travelers would spend in a town and its neighbors, if these menus never changed.

@@ -15,6 +15,8 @@ part outlook
 
 // The page runs nothing in these.
 part rulebook
+part claims/outlook
+part claims/succession
 part proofs/takings
 part proofs/outlook
 

@@ -40,75 +40,3 @@ fn Game.final_fortune(self) -> Int {
 
   game.fortune()
 }
-
-// Nothing calls the next four. This claims that a move changes the final fortune by its worth.
-pub fn worth_is_honored(take game: Game, move: Move) -> Bool {
-  claim result
-
-  (shown, without) = (game.worth(move), game.final_fortune())
-  supposed = game.supposing(move)
-  game.play(move) catch _ { return true }
-  if supposed is some(free) and move != :end_year {
-    prove are_alike(free, game)
-    proof alike_games_end_alike(free, game)
-  }
-
-  move is :hire(_, _, _) | :take_apprentice(_, _, _) | :stay_on(_) | :end_year
-    or shown == game.final_fortune() - without
-}
-
-// This claims that a hire changes what's due by what it was said to bring.
-pub fn hire_is_honored(take game: Game, move: Move) -> Bool {
-  claim result
-
-  (shown, before) = (game.brings_this_year(move), game.due())
-  supposed = game.supposing(move)
-  game.play(move) catch _ { return true }
-  if supposed is some(free) and move != :end_year {
-    prove are_alike(free, game)
-  }
-
-  move is not :hire(_, _, _) or shown == game.due() - before
-}
-
-// This claims that a new apprentice, or a cook's staying on, leaves every branch's line for this
-// year as it was.
-pub fn takings_are_unchanged(take game: Game, move: Move) -> Bool {
-  claim result
-
-  if move is not :take_apprentice(_, _, _) | :stay_on(_) { return true }
-  before = game.takings()
-  spec earlier = game
-  game.play(move) catch _ { return true }
-  after = game.takings()
-  prove every line in before {
-    game.plates_ordered(line.town, line.served) == earlier.plates_ordered(line.town, line.served)
-  }
-
-  prove every line in before {
-    any other in after { other.cook == line.cook }
-  }
-
-  prove every line in after {
-    any other in before { other.cook == line.cook }
-  }
-
-  prove every line in before {
-    every other in after { other.cook != line.cook or other == line }
-  }
-
-  before.all(line => after.has(line)) and after.all(line => before.has(line))
-}
-
-// This claims that a branch with an apprentice never misses a year: after any move, it has takings
-// to come, and its apprentice is either still waiting or at the stove.
-pub fn apprentice_keeps_branch_open(take game: Game, move: Move, town: Town) -> Bool {
-  claim result
-
-  id = game.apprentice(town) else return true
-  game.play(move) catch _ { return true }
-  prove game.waits_in(id, town) or game.cooks_in(id, town)
-  (game.apprentice(town) == id or game.working_cook(town) == id)
-    and game.working_cook(town) is some(cook)
-    and game.takings().any(line => line.town == town and line.cook == cook)
-}

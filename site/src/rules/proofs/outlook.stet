@@ -1,4 +1,4 @@
-// Lemmas for outlook.stet.
+// Lemmas for outlook.stet and claims/outlook.stet.
 part of game
 
 // Two games that differ at most in their money, and in who is busy.
